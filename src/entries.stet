@@ -1,0 +1,79 @@
+// An entry that's fit to send, and the key that the contest knows it by.
+import codec
+import json { Json }
+import sha256 { Sha256 }
+import unicode
+
+pub fn is_filled_in(text: Str) -> Bool { not unicode.trim(text).is_empty() }
+
+pub type Metadata {
+  pub readonly title: Text,
+  pub readonly category: Text,
+  pub readonly statement: Text,
+}
+  claim is_filled_in(@title) and is_filled_in(@category)
+
+pub type MetadataError = malformed(Text) | no_title | no_category | no_title_or_category
+
+pub MetadataError is Shown {
+  fn text(self) -> Text {
+    match self {
+      :malformed(reason) => "its metadata can't be understood: {reason}"
+      :no_title => "its metadata has no title"
+      :no_category => "its metadata has no category"
+      :no_title_or_category => "its metadata has no title and no category"
+    }
+  }
+}
+
+pub fn Metadata.new(title: Str, category: Str, statement: Str) -> Metadata {
+  claim succeeds == (is_filled_in(title) and is_filled_in(category))
+  claim if succeeds {
+    result.title == title and result.category == category and result.statement == statement
+  }
+
+  match (is_filled_in(title), is_filled_in(category)) {
+    (true, true) => Metadata { title, category, statement }
+    (false, true) => fail MetadataError.no_title
+    (true, false) => fail MetadataError.no_category
+    (false, false) => fail MetadataError.no_title_or_category
+  }
+}
+
+data MetadataFile is Json { title: Text?, category: Text?, statement: Text? }
+
+// An unknown name is refused, or a misspelled "statement" would be submitted as none at all.
+pub fn Metadata.parse(source: [u8]) -> Metadata {
+  file = json.decode_strict<MetadataFile>(source) catch e { fail MetadataError.malformed("{e}") }
+  Metadata(file.title else "", file.category else "", file.statement else "")
+}
+
+// A SHA-256 hash, in hex.
+pub type Key = Text
+
+// Each field follows its length, so text can't move from one to the next without changing the key.
+// Manifests and servers remember keys, so any change here would submit old entries again.
+pub fn key_of(content: [u8], metadata: Metadata) -> Key uses nothing {
+  var hash = Sha256.new()
+  for field in [metadata.title, metadata.category, metadata.statement] {
+    hash.add("{field.size}:{field}")
+  }
+
+  hash.add(content)
+  codec.hex(hash.digest())
+}
+
+// This holds the file's bytes, so those that are sent are the ones that the key was made from, even
+// if the file is saved again meanwhile.
+pub type Entry {
+  pub readonly name: Text,
+  pub readonly content: List<u8>,
+  pub readonly metadata: Metadata,
+  pub readonly key: Key,
+}
+  claim @key == key_of(@content, @metadata)
+
+pub fn Entry.new(name: Str, take content: List<u8>, take metadata: Metadata) -> Entry {
+  key = key_of(content, metadata)
+  Entry { name, content, metadata, key }
+}
