@@ -1,0 +1,59 @@
+// The entrant's folder, in which the metadata of each file NAME is in NAME.json.
+import io
+import ./entries { Entry, Metadata, MetadataError }
+
+const metadata_suffix = ".json"
+
+// Why a name in the folder isn't an entry that can be sent.
+pub type Problem =
+  | no_metadata(expected_name: Text)
+  | no_entry
+  | not_a_file(name: Text)
+  | unreadable(io.Error)
+  | bad_metadata(MetadataError)
+
+pub Problem is Shown {
+  fn text(self) -> Text {
+    match self {
+      :no_metadata(expected_name) => "there's no metadata file {expected_name}"
+      :no_entry => "it's metadata that belongs to no entry"
+      :not_a_file(name) => "{name} isn't a file"
+      :unreadable(failure) => "can't read {failure.unquoted()}"
+      :bad_metadata(failure) => failure.text()
+    }
+  }
+}
+
+// Returns the names that a run has to account for. Only hidden files and the entries' own metadata
+// are left out, so that anything that was meant as an entry is either sent or reported.
+pub fn names_to_submit(listing: [Text]) -> List<Text> {
+  visible = listing.filter(name => not name.starts_with("."))
+  files = visible.filter(name => not name.ends_with(metadata_suffix))
+  their_metadata = Set.of(files.map(name => name + metadata_suffix))
+  visible.filter(name => not their_metadata.has(name))
+}
+
+pub fn read_entry(folder: Path, name: Str) -> Entry {
+  if name.ends_with(metadata_suffix) { fail Problem.no_entry }
+
+  content = read_regular_file(folder, name)
+  metadata_name = "{name}{metadata_suffix}"
+  source = read_regular_file(folder, metadata_name) catch Problem.unreadable(io.Error {
+    reason: :missing,
+    ..,
+  }) {
+    fail Problem.no_metadata(metadata_name)
+  }
+
+  metadata = Metadata.parse(source) catch e { fail Problem.bad_metadata(e) }
+  Entry(name, content, metadata)
+}
+
+// It looks before it reads, since reading a named pipe would wait forever.
+fn read_regular_file(folder: Path, name: Str) -> List<u8> {
+  path: Path = "{folder}/{name}"
+  stat = io.stat(path) catch e { fail Problem.unreadable(e) }
+  if stat is some(found) and found.kind is not :file { fail Problem.not_a_file(name) }
+
+  io.read(path) catch e { fail Problem.unreadable(e) }
+}
