@@ -1,17 +1,57 @@
 // contest-submit FOLDER
+//
+// Submits a folder of entries to the contest at CONTEST_URL, with CONTEST_TOKEN if that's set.
 import cli
+import client
 import io
-import ./batch
+import web { Http }
+import ./batch { Batch, Outcome }
+import ./contest { Contest }
 import ./folder
 
-// Checks a folder of contest entries.
-data Options { folder: cli.File }
+// Submits each file in FOLDER, with its metadata from FILE.json, to the contest at CONTEST_URL.
+data Options {
+  folder: cli.File,
+  timeout: Period = 5m,  // the time that one upload may take
+}
 
 Options is cli.Cli { folder as "FOLDER" }
 
+type Period = Duration where it > 0s, "must be more than 0s"
+
+table Exit        | code: u8 {
+  all_confirmed   | 0
+  needs_attention | 1
+  cannot_start    | 2
+  unfinished      | 3
+}
+
+// Prints the totals and what to do next.
+fn conclude(outcomes: [Outcome]) -> Exit {
+  confirmed = outcomes.count(outcome => outcome is :confirmed)
+  Console.print("Confirmed: {confirmed} of {outcomes.size}.")
+  if outcomes.any(outcome => outcome is :unconfirmed | :not_tried) {
+    Console.print(
+      "Run this again to resume. An entry that's not confirmed may have arrived, so don't edit it."
+    )
+    return :unfinished
+  }
+
+  if confirmed == outcomes.size { :all_confirmed } else { :needs_attention }
+}
+
+fn give_up(exit: Exit, message: LogLine) -> u8 { io.report(exit.code, "contest-submit: {message}") }
+
 fn main() -> u8 {
   options = cli.read<Options>("contest-submit") catch e { return cli.report(e) }
+  server = Contest.from_settings(options.timeout) catch e { return give_up(:cannot_start, "{e}") }
   path = options.folder.path()
-  listing = io.list_names(path) catch e { return io.report(2, "contest-submit: {e}") }
-  if batch.check_all(path, folder.names_to_submit(listing)) { 0 } else { 1 }
+  listing = io.list_names(path) catch e { return give_up(:cannot_start, "{e}") }
+
+  var submissions = Batch(path, server)
+
+  // Each entry's line says what went wrong, so the client needn't log it too.
+  with Http = client.new_pool(quiet: true) {
+    conclude(submissions.submit_all(folder.names_to_submit(listing))).code
+  }
 }

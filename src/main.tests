@@ -1,7 +1,68 @@
-// These tests run the real main on a simulated machine.
-import server/scenarios { CommandResult, remove_file, run_command, write_file }
+// These tests run the real main against a fake contest, on a simulated disk, network and clock.
+import multipart
+import server/scenarios {
+  Behavior, CommandResult, FakeResponse, PeerRequest, Peers, peer_address, remove_file, run_command,
+  set_peer, set_peer_behavior, write_file,
+}
 
 with scenarios
+
+// ## The fake contest
+
+data Upload {
+  title: Text,
+  category: Text,
+  statement: Text,
+  file_name: Text,
+  media_type: Text,
+  content: List<u8>,
+}
+
+fn read_upload(request: PeerRequest) -> Upload {
+  body = request.binary_body else copy request.body.bytes
+  form = multipart.read_with_files(request.header("content-type"), body)
+  file = form.file("file") else panic("an upload has no file")
+  Upload {
+    title: form.fields.get("title") else "",
+    category: form.fields.get("category") else "",
+    statement: form.fields.get("statement") else panic("an upload has no statement"),
+    file_name: file.header.client_file_name,
+    media_type: file.header.client_content_type,
+    content: file.content,
+  }
+}
+
+// `entered` has one upload for each key, and `received` has every one, including repeats.
+shared type FakeContest { entered: Map<Text, Upload> = Map(), received: List<Upload> = [] }
+
+FakeContest is Peers {
+  fn respond(edit self, request: PeerRequest) -> FakeResponse {
+    expect request.route == ["POST", "entries"]
+    if request.header("authorization") != "Bearer placeholder-token" {
+      return FakeResponse { status: 401, body: "" }
+    }
+
+    key = request.header("idempotency-key") else panic("an upload has no key")
+    upload = read_upload(request) catch e { panic("an upload can't be read: {e}") }
+    expect not upload.title.is_blank() and not upload.category.is_blank()
+
+    @received.push(upload)
+    if upload.category == "cats" {
+      return FakeResponse { status: 422, body: "no such\ncategory\n" }
+    }
+
+    if @entered.has(key) { return FakeResponse { status: 200 } }
+
+    @entered[key] = upload
+    FakeResponse { status: 201 }
+  }
+}
+
+with Peers = FakeContest {}
+
+fn entered_titles() -> List<Text> { Peers.entered.values().map(upload => upload.title).sorted() }
+
+// ## Running the tool
 
 fn write_entry(name: Str, title: Str) {
   write_file("photos/{name}", "pixels of {name}")
@@ -13,41 +74,105 @@ fn write_entry(name: Str, title: Str) {
 
 // Runs a story on a machine whose folder, photos, has two good entries.
 fn with_two_entries(story: fn()) {
-  scenarios.run(main, autostart: false, () => {
+  variables: [Str] = [
+    "CONTEST_URL={peer_address("contest")}/entries",
+    "CONTEST_TOKEN=placeholder-token",
+  ]
+  scenarios.run(main, autostart: false, settings: variables, () => {
     write_entry("a.jpg", "Dawn")
     write_entry("b.png", "Dusk")
     story()
   })
 }
 
-test "whatever isn't a whole entry is reported" {
-  with_two_entries(() => {
-    expect run_command("photos") == CommandResult {}
+// ## Uploading
 
+test "each entry arrives whole, with its metadata" (content: List<u8>) {
+  with_two_entries(() => {
+    write_file("photos/a.jpg", content)
+    expect run_command("photos")
+      == CommandResult { stdout: "a.jpg: confirmed\nb.png: confirmed\nConfirmed: 2 of 2.\n" }
+    expect Peers.received == [
+      Upload {
+        title: "Dawn",
+        category: "nature",
+        statement: "About Dawn.",
+        file_name: "a.jpg",
+        media_type: "image/jpeg",
+        content,
+      },
+      Upload {
+        title: "Dusk",
+        category: "nature",
+        statement: "About Dusk.",
+        file_name: "b.png",
+        media_type: "image/png",
+        content: "pixels of b.png".bytes,
+      },
+    ]
+  })
+}
+
+test "whatever isn't a whole entry is reported, and never sent" {
+  with_two_entries(() => {
     write_entry("c.jpg", "")
     write_file("photos/d.jpg", "pixels")
     write_file("photos/d.jpg.json", `{"title": "Noon"}`)
     write_file("photos/drafts/g.jpg", "pixels")
     write_file("photos/e\n.jpg", "pixels")
     write_file("photos/f.jpg.json", `{"title": "Night", "category": "city"}`)
+    write_entry("g%22.jpg", "Fog")
     write_file("photos/.DS_Store", "")
     run = run_command("photos")
-    expect run.exit_code == 1
+    expect run.exit_code == 1 and Peers.received.size == 2
     expect run.stdout.lines() == [
+      "a.jpg: confirmed",
+      "b.png: confirmed",
       "c.jpg: not sent: its metadata has no title",
       "d.jpg: not sent: its metadata has no category",
       "drafts: not sent: drafts isn't a file",
       "e\u{fffd}.jpg: not sent: there's no metadata file e\u{fffd}.jpg.json",
       "f.jpg.json: not sent: it's metadata that belongs to no entry",
+      "g%22.jpg: not sent: its name can't be put in an upload, so rename it",
+      "Confirmed: 2 of 8.",
     ]
   })
 }
 
-test "a folder that isn't there stops the run" {
+test "an entry that the server refuses doesn't hold up the others" {
+  with_two_entries(() => {
+    write_file("photos/a.jpg.json", `{"title": "Tom", "category": "cats"}`)
+    run = run_command("photos")
+    expect run.exit_code == 1 and entered_titles() == ["Dusk"]
+    expect run.stdout.starts_with("a.jpg: refused: the server answered 422: no such category\n")
+  })
+}
+
+test "once the server takes nothing, the rest are checked but not tried" {
+  with_two_entries(() => {
+    write_entry("c.jpg", "")
+    run = run_command("CONTEST_TOKEN=wrong photos")
+    expect run.exit_code == 3
+    expect run.stdout.lines() == [
+      "a.jpg: not confirmed: the server answered 401",
+      "b.png: not tried",
+      "c.jpg: not sent: its metadata has no title",
+      "Confirmed: 0 of 3.",
+      "Run this again to resume. An entry that's not confirmed may have arrived, so don't edit it.",
+    ]
+  })
+}
+
+test "a missing folder, or a bad option or setting, stops the run before any upload" {
   with_two_entries(() => {
     expect run_command("poems") == CommandResult {
       exit_code: 2,
       stderr: "contest-submit: \"poems\": no such file or folder\n",
     }
+
+    expect run_command("photos --timeout 0s").exit_code == 2
+    expect run_command("CONTEST_URL= photos")
+      == CommandResult { exit_code: 2, stderr: "contest-submit: CONTEST_URL: isn't set\n" }
+    expect Peers.received.is_empty()
   })
 }

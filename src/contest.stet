@@ -1,0 +1,110 @@
+// The contest's server, which takes one entry in each upload.
+import multipart
+import settings
+import web
+import ./entries { Entry }
+
+pub type Contest { api: web.Client }
+
+// `timeout` limits each attempt at an upload.
+pub fn Contest.from_settings(timeout: Duration) -> Contest {
+  url = settings.url("CONTEST_URL") else fail settings.invalid("CONTEST_URL", "isn't set")
+  auth = if settings.has("CONTEST_TOKEN") {
+    web.bearer_from_env("CONTEST_TOKEN", url)
+  } else {
+    none
+  }
+
+  Contest { api: web.Client { site: web.site(url), auth, timeout } }
+}
+
+pub type Answer = confirmed | failed(Setback, reason: Text)
+
+pub type Setback =
+  | refused      // The server won't take this entry as it is.
+  | unconfirmed  // The entry may or may not have arrived.
+  | unavailable  // The same, and no other entry would do better just now.
+
+// The file's name has characters that a form can't carry.
+pub data UnsendableName {}
+
+pub fn Contest.upload(self, entry: Entry) -> Answer fails UnsendableName {
+  claim before web.Client.send(_, _, call) { call.headers == [("idempotency-key", entry.key)] }
+  claim if succeeds and result is :confirmed {
+    any web.Http.send(_, _, _) returned :ok(sent) { is_confirmation(sent) }
+  }
+
+  form = multipart.encode([
+    :field("title", entry.metadata.title),
+    :field("category", entry.metadata.category),
+    :field("statement", entry.metadata.statement),
+    :file("file", entry.name, media_type(extension(entry.name)), entry.content),
+  ]) catch _ {
+    fail UnsendableName {}
+  }
+
+  call = web.Request {
+    method: "POST",
+    headers: [("idempotency-key", entry.key)],
+    body: :bytes(form.content_type, form.body),
+    truncate_body: true,
+  }
+
+  sent = @api.send("/", call)
+  if web.verdict(call, sent) is :done(_) {
+    :confirmed
+  } else {
+    :failed(setback(sent), explain(sent))
+  }
+}
+
+// A 2xx, or a 409 whose x-already-done header says that this key was carried out before.
+spec fn is_confirmation(sent: web.SendResult) -> Bool {
+  (sent.status() is some(status) and 200 <= status <= 299)
+    or (sent is :response(response) and response.status == 409 and response.already_done)
+}
+
+// Only a failure that can't be the entry's fault is :unavailable. Otherwise one bad entry could
+// stop every run before it reached the others.
+fn setback(sent: web.SendResult) -> Setback {
+  match sent {
+    :not_sent(_) | :invalid(_) | :canceled(_) => :unavailable
+    :lost(_) | :timed_out | :too_large(_, _) | :truncated(_, _) => :unconfirmed
+    :response(response) => match response.status {
+      300..=399 | 401 | 404 | 405 | 429 | 503 => :unavailable
+      408 | 409 | 425 => :unconfirmed  // A 409 may mean that an earlier attempt is still under way.
+      400..=499 => :refused
+      else => :unconfirmed
+    }
+  }
+}
+
+const max_explanation_bytes = 200
+
+// Includes the start of what the server said, which is how an entrant learns what to mend.
+fn explain(sent: web.SendResult) -> Text {
+  :response(response) = sent else return sent.describe()
+  said = response.lossy_text().words().list().join(" ")
+  status = "the server answered {response.status}"
+  if said.is_empty() { status } else { "{status}: {said.first_bytes(max_explanation_bytes)}" }
+}
+
+fn extension(name: Str) -> Text { (name.cut_last('.').1 else "").lower_ascii() }
+
+table media_type(extension: Str) -> Str {
+  "jpg" or "jpeg" => "image/jpeg"
+  "png"           => "image/png"
+  "gif"           => "image/gif"
+  "webp"          => "image/webp"
+  "avif"          => "image/avif"
+  "heic"          => "image/heic"
+  "tif" or "tiff" => "image/tiff"
+  "txt"           => "text/plain"
+  "md"            => "text/markdown"
+  "pdf"           => "application/pdf"
+  "rtf"           => "application/rtf"
+  "odt"           => "application/vnd.oasis.opendocument.text"
+  "doc"           => "application/msword"
+  "docx"          => "application/vnd.openxmlformats-officedocument.wordprocessingml.document"
+  else            => "application/octet-stream"
+}

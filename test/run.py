@@ -1,0 +1,70 @@
+#!/usr/bin/env python3
+# Runs the built program, $PROGRAM, against a small contest server on $PORT, in an empty folder.
+import email.parser
+import email.policy
+import hashlib
+import http.server
+import json
+import os
+import pathlib
+import subprocess
+import threading
+
+received = []  # Each upload's key and its fields, including repeats.
+
+
+class Contest(http.server.BaseHTTPRequestHandler):
+    def do_POST(self):
+        body = self.rfile.read(int(self.headers["Content-Length"]))
+        head = f"Content-Type: {self.headers['Content-Type']}\r\n\r\n".encode()
+        form = email.parser.BytesParser(policy=email.policy.HTTP).parsebytes(head + body)
+        fields = {
+            part.get_param("name", header="content-disposition"): part.get_payload(decode=True)
+            for part in form.iter_parts()
+        }
+        received.append((self.headers["Idempotency-Key"], fields))
+        self.send_response(201)
+        self.send_header("Content-Length", "0")
+        self.end_headers()
+
+    def log_message(self, *_):
+        pass
+
+
+server = http.server.ThreadingHTTPServer(("127.0.0.1", int(os.environ["PORT"])), Contest)
+threading.Thread(target=server.serve_forever, daemon=True).start()
+environment = {**os.environ, "CONTEST_URL": f"http://127.0.0.1:{server.server_port}/entries"}
+
+
+def write_entry(path, content, title):
+    """Returns the upload that the server should get for it."""
+    metadata = {"title": title, "category": "nature", "statement": "Two\nlines, été."}
+    pathlib.Path(path).parent.mkdir(exist_ok=True)
+    pathlib.Path(path).write_bytes(content)
+    pathlib.Path(f"{path}.json").write_text(json.dumps(metadata))
+    fields = {name: value.encode() for name, value in metadata.items()}
+    hashed = b"".join(b"%d:%s" % (len(value), value) for value in fields.values()) + content
+    return hashlib.sha256(hashed).hexdigest(), {**fields, "file": content}
+
+
+def submit(*arguments, exit_code=0, cwd="."):
+    command = [os.environ["PROGRAM"], *arguments]
+    run = subprocess.run(command, env=environment, cwd=cwd, capture_output=True, text=True, timeout=50)
+    assert run.returncode == exit_code, run
+    return run.stdout
+
+
+def entries_arrive_whole():
+    expected = [
+        write_entry("whole/empty.txt", b"", "Silence"),
+        write_entry("whole/large.tif", os.urandom(20 << 20), "Panorama"),
+        write_entry('whole/é "quoted".jpg', b"\r\n--\r\n", "Été"),
+    ]
+    os.mkfifo("whole/pipe")
+    assert "pipe: not sent: pipe isn't a file" in submit("whole", exit_code=1)
+    assert received == expected
+
+
+for test in [entries_arrive_whole]:
+    received.clear()
+    test()
