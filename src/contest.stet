@@ -31,7 +31,9 @@ pub data UnsendableName {}
 pub fn Contest.upload(self, entry: Entry) -> Answer fails UnsendableName {
   claim before web.Client.send(_, _, call) { call.headers == [("idempotency-key", entry.key)] }
   claim if succeeds and result is :confirmed {
-    any web.Http.send(_, _, _) returned :ok(sent) { is_confirmation(sent) }
+    any web.Http.send(_, _, _) returned :ok(sent) {
+      sent.status() is some(status) and 200 <= status < 300
+    }
   }
 
   form = multipart.encode([
@@ -51,17 +53,7 @@ pub fn Contest.upload(self, entry: Entry) -> Answer fails UnsendableName {
   }
 
   sent = @api.send("/", call)
-  if web.verdict(call, sent) is :done(_) {
-    :confirmed
-  } else {
-    :failed(setback(sent), explain(sent))
-  }
-}
-
-// A 2xx, or a 409 whose x-already-done header says that this key was carried out before.
-spec fn is_confirmation(sent: web.SendResult) -> Bool {
-  (sent.status() is some(status) and 200 <= status <= 299)
-    or (sent is :response(response) and response.status == 409 and response.already_done)
+  if sent.status() is some(200..=299) { :confirmed } else { :failed(setback(sent), explain(sent)) }
 }
 
 // Only a failure that can't be the entry's fault is :unavailable. Otherwise one bad entry could
