@@ -1,21 +1,29 @@
 // Submits a folder's entries one at a time, and reports what becomes of each.
+import io
 import printf
 import ./contest { Contest }
 import ./folder
+import ./manifest { Manifest }
 
-pub table Outcome | label: Str {
-  confirmed       | "confirmed"
-  not_sent        | "not sent"
-  refused         | "refused"
-  unconfirmed     | "not confirmed"
-  not_tried       | "not tried"
+pub table Outcome   | label: Str {
+  confirmed         | "confirmed"
+  already_confirmed | "already confirmed"
+  not_sent          | "not sent"
+  refused           | "refused"
+  unconfirmed       | "not confirmed"
+  not_tried         | "not tried"
 }
 
 data Report { outcome: Outcome, detail: Text? = none }
 
-pub type Batch { path: Path, server: Contest, is_server_available: Bool = true }
+pub type Batch { path: Path, server: Contest, manifest: Manifest, is_server_available: Bool = true }
 
-pub fn Batch.new(path: Path, take server: Contest) -> Batch { Batch { path, server } }
+pub fn Batch.new(path: Path, take server: Contest, take manifest: Manifest) -> Batch {
+  Batch { path, server, manifest }
+}
+
+// The run can't go on, since it couldn't record any other entry either.
+pub data NotRecorded { name: Text, cause: io.Error }
 
 // Prints a line for each name as soon as its outcome is known.
 pub fn Batch.submit_all(edit self, names: [Text]) -> List<Outcome> {
@@ -31,8 +39,26 @@ pub fn Batch.submit_all(edit self, names: [Text]) -> List<Outcome> {
 }
 
 fn Batch.submit(edit self, name: Str) -> Report {
+  // Nothing that's in the manifest is uploaded, and nothing leaves the manifest.
+  claim before Contest.upload(_, entry) {
+    every record in old @manifest.records { record.key != entry.key }
+  }
+
+  claim @manifest.records.first_items(old @manifest.records.size) == old @manifest.records
+
+  // An entry is added to the manifest exactly when the server has confirmed it.
+  claim before Manifest.add(_, entry) { Contest.upload(_, entry) returned :confirmed }
+  claim after Contest.upload(_, entry) returned :confirmed { Manifest.add(_, entry) called }
+
   entry = folder.read_entry(@path, name) catch problem {
     return Report { outcome: :not_sent, detail: "{problem}" }
+  }
+
+  if @manifest.find_by_key(entry.key) is some(record) {
+    return Report {
+      outcome: :already_confirmed,
+      detail: if record.file == name { none } else { "it's the same as {record.file}" },
+    }
   }
 
   if not @is_server_available { return Report { outcome: :not_tried } }
@@ -42,7 +68,10 @@ fn Batch.submit(edit self, name: Str) -> Report {
   }
 
   match answer {
-    :confirmed => Report { outcome: :confirmed }
+    :confirmed => {
+      @manifest.add(entry) catch cause { fail NotRecorded { name, cause } }
+      Report { outcome: :confirmed }
+    }
     :failed(:refused, reason) => Report { outcome: :refused, detail: reason }
     :failed(:unconfirmed, reason) => Report { outcome: :unconfirmed, detail: reason }
     :failed(:unavailable, reason) => {

@@ -8,6 +8,13 @@ import web { Http }
 import ./batch { Batch, Outcome }
 import ./contest { Contest }
 import ./folder
+import ./manifest { Manifest }
+
+// Batch.submit's claims cover the whole program, since there's no other way to upload or to record.
+claim never uses network except [Contest.upload]
+claim never uses files except [files.read, io.lock, Manifest.add]
+claim never uses Contest.upload except [Batch.submit]
+claim never uses Manifest.add except [Batch.submit]
 
 // Submits each file in FOLDER, with its metadata from FILE.json, to the contest at CONTEST_URL.
 data Options {
@@ -28,7 +35,7 @@ table Exit        | code: u8 {
 
 // Prints the totals and what to do next.
 fn conclude(outcomes: [Outcome]) -> Exit {
-  confirmed = outcomes.count(outcome => outcome is :confirmed)
+  confirmed = outcomes.count(outcome => outcome is :confirmed | :already_confirmed)
   Console.print("Confirmed: {confirmed} of {outcomes.size}.")
   if outcomes.any(outcome => outcome is :unconfirmed | :not_tried) {
     Console.print(
@@ -47,11 +54,21 @@ fn main() -> u8 {
   server = Contest.from_settings(options.timeout) catch e { return give_up(:cannot_start, "{e}") }
   path = options.folder.path()
   listing = io.list_names(path) catch e { return give_up(:cannot_start, "{e}") }
+  manifest = Manifest.open(options.folder.setting()) catch e {
+    return give_up(:cannot_start, "{e}")
+  }
 
-  var submissions = Batch(path, server)
+  var submissions = Batch(path, server, manifest)
 
   // Each entry's line says what went wrong, so the client needn't log it too.
   with Http = client.new_pool(quiet: true) {
-    conclude(submissions.submit_all(folder.names_to_submit(listing))).code
+    outcomes = submissions.submit_all(folder.names_to_submit(listing)) catch e {
+      return give_up(
+        :unfinished,
+        "{e.name} was confirmed, but the manifest can't be saved: {e.cause}",
+      )
+    }
+
+    conclude(outcomes).code
   }
 }

@@ -1,8 +1,9 @@
 // These tests run the real main against a fake contest, on a simulated disk, network and clock.
+import json
 import multipart
 import server/scenarios {
-  Behavior, CommandResult, FakeResponse, PeerRequest, Peers, peer_address, remove_file, run_command,
-  set_peer, set_peer_behavior, write_file,
+  Behavior, CommandResult, FakeResponse, PeerRequest, Peers, peer_address, read_file, remove_file,
+  run_command, set_peer, set_peer_behavior, write_file,
 }
 
 with scenarios
@@ -70,6 +71,12 @@ fn write_entry(name: Str, title: Str) {
     "photos/{name}.json",
     "\{\"title\": \"{title}\", \"category\": \"nature\", \"statement\": \"About {title}.\"\}",
   )
+}
+
+// The names of the files that the manifest has.
+fn recorded_files() -> List<Text> {
+  saved = json.parse(read_file("photos.manifest.json") else return [])
+  saved.at("confirmed").items().map(record => record.at("file").text())
 }
 
 // Runs a story on a machine whose folder, photos, has two good entries.
@@ -143,7 +150,7 @@ test "an entry that the server refuses doesn't hold up the others" {
   with_two_entries(() => {
     write_file("photos/a.jpg.json", `{"title": "Tom", "category": "cats"}`)
     run = run_command("photos")
-    expect run.exit_code == 1 and entered_titles() == ["Dusk"]
+    expect run.exit_code == 1 and entered_titles() == ["Dusk"] and recorded_files() == ["b.png"]
     expect run.stdout.starts_with("a.jpg: refused: the server answered 422: no such category\n")
   })
 }
@@ -174,5 +181,52 @@ test "a missing folder, or a bad option or setting, stops the run before any upl
     expect run_command("CONTEST_URL= photos")
       == CommandResult { exit_code: 2, stderr: "contest-submit: CONTEST_URL: isn't set\n" }
     expect Peers.received.is_empty()
+  })
+}
+
+// ## The manifest
+
+test "a second run sends only what's new, however the folder is spelled" {
+  with_two_entries(() => {
+    expect run_command("photos").exit_code == 0
+    write_entry("c.jpg", "Noon")
+    run = run_command(each("photos", "photos/", "./photos/.", "/here/photos"))
+    expect run.exit_code == 0 and Peers.received.size == 3
+    expect run.stdout.lines() == [
+      "a.jpg: already confirmed",
+      "b.png: already confirmed",
+      "c.jpg: confirmed",
+      "Confirmed: 3 of 3.",
+    ]
+    expect recorded_files() == ["a.jpg", "b.png", "c.jpg"]
+  })
+}
+
+test "a copy of an entry is sent once" {
+  with_two_entries(() => {
+    write_entry("c.jpg", "Dawn")
+    write_file("photos/c.jpg", "pixels of a.jpg")
+    expect run_command("photos").stdout
+      .contains("c.jpg: already confirmed: it's the same as a.jpg\n")
+    expect Peers.received.size == 2
+  })
+}
+
+test "if the manifest is lost, the keys still keep an entry from being entered twice" {
+  with_two_entries(() => {
+    expect run_command("photos").exit_code == 0
+    remove_file("photos.manifest.json")
+    expect run_command("photos").exit_code == 0
+    expect Peers.received.size == 4 and entered_titles() == ["Dawn", "Dusk"]
+  })
+}
+
+test "a damaged manifest stops the run, and is left as it is" {
+  with_two_entries(() => {
+    damaged = each("", `{}`, `{"confirmed": [{"file": "a.jpg", "ke`)
+    write_file("photos.manifest.json", damaged)
+    run = run_command("photos")
+    expect run.exit_code == 2 and run.stderr.contains("photos.manifest.json is damaged")
+    expect Peers.received.is_empty() and read_file("photos.manifest.json") == damaged
   })
 }

@@ -39,7 +39,7 @@ environment = {**os.environ, "CONTEST_URL": f"http://127.0.0.1:{server.server_po
 def write_entry(path, content, title):
     """Returns the upload that the server should get for it."""
     metadata = {"title": title, "category": "nature", "statement": "Two\nlines, été."}
-    pathlib.Path(path).parent.mkdir(exist_ok=True)
+    pathlib.Path(path).parent.mkdir(parents=True, exist_ok=True)
     pathlib.Path(path).write_bytes(content)
     pathlib.Path(f"{path}.json").write_text(json.dumps(metadata))
     fields = {name: value.encode() for name, value in metadata.items()}
@@ -65,6 +65,19 @@ def entries_arrive_whole():
     assert received == expected
 
 
-for test in [entries_arrive_whole]:
+def every_way_to_name_the_folder_finds_its_manifest():
+    expected = [write_entry("home/named/a.jpg", b"pixels", "Dawn")]
+    os.symlink("home/named", "link")
+    for name in ["link", "home/named", "home/named/", "home/named/."]:
+        submit(name)
+    submit(".", cwd="home/named")
+
+    # The limits trust no link in the manifest's own folder, since the program may write there.
+    os.symlink("named", "home/link")
+    submit("home/link", exit_code=2)
+    assert received == expected and os.path.exists("home/named.manifest.json")
+
+
+for test in [entries_arrive_whole, every_way_to_name_the_folder_finds_its_manifest]:
     received.clear()
     test()
