@@ -1,13 +1,24 @@
 // The contest's server, which takes one entry in each upload.
 import multipart
+import rate_limit { WindowLimit }
 import settings
 import web
 import ./entries { Entry }
 
 pub type Contest { api: web.Client }
 
-// `timeout` limits each attempt at an upload.
-pub fn Contest.from_settings(timeout: Duration) -> Contest {
+// Every attempt has the entry's key, so it's safe to repeat one that may have arrived.
+const retry = web.Retry {
+  max_attempts: 5,
+  statuses: [408, 429, 500, 502, 503, 504],
+  first_delay: 2s,
+  max_delay: 30s,
+  time_limit: forever,  // Without this, a Retry-After of an hour would end the run.
+  keep_last_response: true,
+}
+
+// Each attempt at an upload counts toward `max_rate`, and may take as long as `timeout`.
+pub fn Contest.from_settings(max_rate: WindowLimit, timeout: Duration) -> Contest {
   url = settings.url("CONTEST_URL") else fail settings.invalid("CONTEST_URL", "isn't set")
   auth = if settings.has("CONTEST_TOKEN") {
     web.bearer_from_env("CONTEST_TOKEN", url)
@@ -15,7 +26,7 @@ pub fn Contest.from_settings(timeout: Duration) -> Contest {
     none
   }
 
-  Contest { api: web.Client { site: web.site(url), auth, timeout } }
+  Contest { api: web.Client { site: web.site(url), auth, timeout, retry, max_rate } }
 }
 
 pub type Answer = confirmed | failed(Setback, reason: Text)
@@ -65,7 +76,7 @@ fn setback(sent: web.SendResult) -> Setback {
     :response(response) => match response.status {
       300..=399 | 401 | 404 | 405 | 429 | 503 => :unavailable
       408 | 409 | 425 => :unconfirmed  // A 409 may mean that an earlier attempt is still under way.
-      400..=499 => :refused
+      400..=499 if not response.maybe_duplicate => :refused
       else => :unconfirmed
     }
   }

@@ -4,6 +4,7 @@
 import cli
 import client
 import io
+import rate_limit { WindowLimit }
 import web { Http }
 import ./batch { Batch, Outcome }
 import ./contest { Contest }
@@ -19,12 +20,16 @@ claim never uses Manifest.add except [Batch.submit]
 // Submits each file in FOLDER, with its metadata from FILE.json, to the contest at CONTEST_URL.
 data Options {
   folder: cli.File,
-  timeout: Period = 5m,  // the time that one upload may take
+  limit: UploadCount = 10,  // the most uploads that the contest allows in each period
+  per: Period = 1m,         // the length of that period
+  timeout: Period = 5m,     // the time that one attempt at an upload may take
 }
 
 Options is cli.Cli { folder as "FOLDER" }
 
-type Period = Duration where it > 0s, "must be more than 0s"
+// These are the widest that a WindowLimit takes.
+type UploadCount = Int where 1 <= it <= 0x7fff_ffff
+type Period = Duration where 0s < it <= 8784h, "must be more than 0s, and at most a year"
 
 table Exit        | code: u8 {
   all_confirmed   | 0
@@ -51,7 +56,11 @@ fn give_up(exit: Exit, message: LogLine) -> u8 { io.report(exit.code, "contest-s
 
 fn main() -> u8 {
   options = cli.read<Options>("contest-submit") catch e { return cli.report(e) }
-  server = Contest.from_settings(options.timeout) catch e { return give_up(:cannot_start, "{e}") }
+  max_rate = WindowLimit { n: options.limit, per: options.per }
+  server = Contest.from_settings(max_rate, options.timeout) catch e {
+    return give_up(:cannot_start, "{e}")
+  }
+
   path = options.folder.path()
   listing = io.list_names(path) catch e { return give_up(:cannot_start, "{e}") }
   manifest = Manifest.open(options.folder.setting()) catch e {

@@ -33,8 +33,13 @@ fn read_upload(request: PeerRequest) -> Upload {
   }
 }
 
-// `entered` has one upload for each key, and `received` has every one, including repeats.
-shared type FakeContest { entered: Map<Text, Upload> = Map(), received: List<Upload> = [] }
+shared type FakeContest {
+  entered: Map<Text, Upload> = Map(),  // One for each key.
+  received: List<Upload> = [],         // Including repeats.
+  arrivals: List<Moment> = [],
+  // These replace the next replies, though the entries are entered.
+  mishaps: List<FakeResponse> = [],
+}
 
 FakeContest is Peers {
   fn respond(edit self, request: PeerRequest) -> FakeResponse {
@@ -48,14 +53,14 @@ FakeContest is Peers {
     expect not upload.title.is_blank() and not upload.category.is_blank()
 
     @received.push(upload)
+    @arrivals.push(request.at)
     if upload.category == "cats" {
       return FakeResponse { status: 422, body: "no such\ncategory\n" }
     }
 
-    if @entered.has(key) { return FakeResponse { status: 200 } }
-
+    status = if @entered.has(key) { 200 } else { 201 }
     @entered[key] = upload
-    FakeResponse { status: 201 }
+    if @mishaps.is_empty() { FakeResponse { status } } else { @mishaps.remove(0) }
   }
 }
 
@@ -177,7 +182,10 @@ test "a missing folder, or a bad option or setting, stops the run before any upl
       stderr: "contest-submit: \"poems\": no such file or folder\n",
     }
 
-    expect run_command("photos --timeout 0s").exit_code == 2
+    for option in ["--timeout 0s", "--limit 0", "--limit 2147483648", "--per 0s", "--per 8785h"] {
+      expect run_command("photos {option}").exit_code == 2
+    }
+
     expect run_command("CONTEST_URL= photos")
       == CommandResult { exit_code: 2, stderr: "contest-submit: CONTEST_URL: isn't set\n" }
     expect Peers.received.is_empty()
@@ -228,5 +236,82 @@ test "a damaged manifest stops the run, and is left as it is" {
     run = run_command("photos")
     expect run.exit_code == 2 and run.stderr.contains("photos.manifest.json is damaged")
     expect Peers.received.is_empty() and read_file("photos.manifest.json") == damaged
+  })
+}
+
+// ## Pacing and retries
+
+const lost_reply = FakeResponse { status: 0 }
+
+type SmallLimit = Int where 1 <= it <= 4
+type Mishap = reply_lost | server_error | too_many
+type FewMishaps = List<Mishap> where it.size <= 4
+
+test "uploads and their retries stay under the limit" (limit: SmallLimit, mishaps: FewMishaps) {
+  with_two_entries(() => {
+    for name in ["c", "d", "e"] { write_entry(name, name) }
+    Peers.mishaps = mishaps.map(mishap => match mishap {
+      :reply_lost => lost_reply
+      :server_error => FakeResponse { status: 500 }
+      :too_many => FakeResponse { status: 429 }
+    })
+
+    expect run_command("photos --limit {limit} --per 10m").exit_code == 0
+
+    arrivals = Peers.arrivals
+    expect arrivals.size == 5 + mishaps.size and Peers.entered.size == 5
+    for i in limit..arrivals.size { expect 10m <= arrivals[i] - arrivals[i - limit] < 11m }
+
+    // An entry's retries come before any later entry.
+    expect Peers.received.map(upload => upload.file_name).is_sorted()
+  })
+}
+
+test "the widest limits are accepted" {
+  with_two_entries(() => {
+    expect run_command("photos --limit 2147483647 --per 8784h --timeout 8784h").exit_code == 0
+  })
+}
+
+test "it waits for as long as the server asks" {
+  with_two_entries(() => {
+    Peers.mishaps = [FakeResponse { status: 429, headers: [("retry-after", "3600")] }]
+    expect run_command("photos").exit_code == 0
+    expect 1h <= Peers.arrivals[1] - Peers.arrivals[0] < 61m
+  })
+}
+
+test "an entry whose replies are all lost isn't recorded, and the next run settles it" {
+  with_two_entries(() => {
+    Peers.mishaps = List.filled(5, each(lost_reply, FakeResponse { delay_ms: 31_000 }))
+    run = run_command("photos --timeout 30s")
+    expect run.exit_code == 3 and run.stdout.starts_with("a.jpg: not confirmed: ")
+    expect recorded_files() == ["b.png"]
+
+    expect run_command("photos").exit_code == 0
+    expect recorded_files() == ["b.png", "a.jpg"] and entered_titles() == ["Dawn", "Dusk"]
+  })
+}
+
+test "an entry that may have arrived isn't reported as refused" {
+  with_two_entries(() => {
+    Peers.mishaps = [lost_reply, FakeResponse { status: 403, body: "no entries left" }]
+    run = run_command("photos")
+    expect run.exit_code == 3
+    expect run.stdout.starts_with(
+      "a.jpg: not confirmed: the server answered 403: no entries left\n"
+    )
+  })
+}
+
+test "while the server is down or busy, only the first entry is tried" {
+  with_two_entries(() => {
+    set_peer("contest", each(:down, :status(429), :status(503)))
+    run = run_command("photos")
+    expect run.exit_code == 3 and run.stdout.contains("b.png: not tried\n")
+    expect recorded_files().is_empty()
+
+    set_peer("contest", :ok)
+    expect run_command("photos").exit_code == 0 and entered_titles() == ["Dawn", "Dusk"]
   })
 }
