@@ -39,9 +39,9 @@ pub fn Batch.submit_all(edit self, names: [Text]) -> List<Outcome> {
 }
 
 fn Batch.submit(edit self, name: Str) -> Report {
-  // Nothing that's in the manifest is uploaded, and nothing leaves the manifest.
+  // Nothing that's in the manifest is uploaded, even after an edit, and nothing leaves it.
   claim before Contest.upload(_, entry) {
-    every record in old @manifest.records { record.key != entry.key }
+    every record in old @manifest.records { record.key != entry.key and record.file != entry.name }
   }
 
   claim @manifest.records.first_items(old @manifest.records.size) == old @manifest.records
@@ -58,6 +58,14 @@ fn Batch.submit(edit self, name: Str) -> Report {
     return Report {
       outcome: :already_confirmed,
       detail: if record.file == name { none } else { "it's the same as {record.file}" },
+    }
+  }
+
+  // An edit gives an entry a new key, so the server wouldn't know it for a repeat.
+  if @manifest.has_file(entry.name) {
+    return Report {
+      outcome: :not_sent,
+      detail: "it has changed since it was confirmed. To submit it as another entry, rename it",
     }
   }
 

@@ -220,6 +220,21 @@ test "a copy of an entry is sent once" {
   })
 }
 
+test "an entry that's edited after it was confirmed is held back until it's renamed" {
+  with_two_entries(() => {
+    expect run_command("photos").exit_code == 0
+    write_entry("a.jpg", "Daybreak")
+    write_file("photos/b.png", "retouched pixels")
+    run = run_command("photos")
+    expect run.exit_code == 1 and Peers.received.size == 2
+    expect run.stdout.count("not sent: it has changed since it was confirmed") == 2
+
+    for name in ["a.jpg", "a.jpg.json"] { remove_file("photos/{name}") }
+    write_entry("c.jpg", "Daybreak")
+    expect run_command("photos").stdout.contains("c.jpg: confirmed\n")
+  })
+}
+
 test "if the manifest is lost, the keys still keep an entry from being entered twice" {
   with_two_entries(() => {
     expect run_command("photos").exit_code == 0

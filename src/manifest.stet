@@ -56,10 +56,12 @@ pub fn Manifest.find_by_key(self, key: Str) -> read Record? {
   @records.first_where(record => record.key == key)
 }
 
+pub fn Manifest.has_file(self, name: Str) -> Bool { @records.any(record => record.file == name) }
+
 // The save is atomic and durable, so a crash leaves the manifest with or without this entry.
 pub fn Manifest.add(edit self, entry: Entry) {
   claim @records.size == old @records.size + 1 and @records[..@records.size - 1] == old @records
-  claim @records[@records.size - 1].key == entry.key
+  claim @records.last() is some(added) and added.key == entry.key and added.file == entry.name
 
   @records.push(Record { file: entry.name, key: entry.key, confirmed_at: Clock.now() })
   io.save(@path, json.pretty(json.encode(ManifestFile { confirmed: @records })) + "\n")
