@@ -1,11 +1,14 @@
 // The contest's server, which takes one entry in each upload.
+import codec
 import multipart
 import rate_limit { WindowLimit }
 import settings
+import sha256
 import web
 import ./entries { Entry }
 
-pub type Contest { api: web.Client }
+// `id` is a hash of the address, which can be saved even if the address has a token in it.
+pub type Contest { pub readonly id: Text, api: web.Client }
 
 // Every attempt has the entry's key, so it's safe to repeat one that may have arrived.
 const retry = web.Retry {
@@ -26,7 +29,10 @@ pub fn Contest.from_settings(max_rate: WindowLimit, timeout: Duration) -> Contes
     none
   }
 
-  Contest { api: web.Client { site: web.site(url), auth, timeout, retry, max_rate } }
+  Contest {
+    id: codec.hex(sha256.sha256(url)),
+    api: web.Client { site: web.site(url), auth, timeout, retry, max_rate },
+  }
 }
 
 pub type Answer = confirmed | failed(Setback, reason: Text)

@@ -2,7 +2,7 @@ import ./entries { Metadata }
 
 // Returns what's made of an upload that ends in this way, or none if it's a confirmation.
 fn setback_after(reply: web.SendResult) -> Setback? {
-  server = Contest { api: web.Client { site: web.site("https://contest.example/entries") } }
+  server = Contest { id: "", api: web.Client { site: web.site("https://contest.example/entries") } }
   with Http = web.FakeHttp { replies: [reply] } {
     match server.upload(Entry("a.jpg", "pixels".bytes, Metadata("Dawn", "nature", ""))) {
       :confirmed => none

@@ -63,7 +63,7 @@ fn main() -> u8 {
 
   path = options.folder.path()
   listing = io.list_names(path) catch e { return give_up(:cannot_start, "{e}") }
-  manifest = Manifest.open(options.folder.setting()) catch e {
+  manifest = Manifest.open(options.folder.setting(), server.id) catch e {
     return give_up(:cannot_start, "{e}")
   }
 

@@ -254,6 +254,23 @@ test "a damaged manifest stops the run, and is left as it is" {
   })
 }
 
+test "one contest's manifest doesn't pass for another's" {
+  with_two_entries(() => {
+    expect run_command("photos").exit_code == 0
+    elsewhere = "CONTEST_URL={peer_address("contest")}/entries?year=2028 photos"
+    run = run_command(elsewhere)
+    expect run.exit_code == 2 and run.stderr.contains("is for another CONTEST_URL")
+    expect run.stdout.is_empty()
+
+    // Following the message's advice for a contest that has only moved.
+    saved = read_file("photos.manifest.json") else panic("there's no manifest")
+    old_id = json.parse(saved).at("contest_id").text()
+    new_id = run.stderr.cut_text("contest_id to ").1 else panic("there's no advice")
+    write_file("photos.manifest.json", saved.replace(json.quote(old_id), new_id.trim()))
+    expect run_command(elsewhere).exit_code == 0 and Peers.received.size == 2
+  })
+}
+
 // ## Pacing and retries
 
 const lost_reply = FakeResponse { status: 0 }
