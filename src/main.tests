@@ -1,9 +1,10 @@
 // These tests run the real main against a fake contest, on a simulated disk, network and clock.
 import json
 import multipart
+import tasks
 import server/scenarios {
-  Behavior, CommandResult, FakeResponse, PeerRequest, Peers, peer_address, read_file, remove_file,
-  run_command, set_peer, set_peer_behavior, write_file,
+  CommandResult, FakeResponse, PeerRequest, Peers, peer_address, power_loss, read_file, remove_file,
+  run_command, set_disk_fault, set_peer, wait, write_file,
 }
 
 with scenarios
@@ -345,5 +346,62 @@ test "while the server is down or busy, only the first entry is tried" {
 
     set_peer("contest", :ok)
     expect run_command("photos").exit_code == 0 and entered_titles() == ["Dawn", "Dusk"]
+  })
+}
+
+// ## Crashes and races
+
+test "wherever a run is stopped, the next one finishes the job, and nothing is entered twice" {
+  with_two_entries(() => {
+    _ = simulate(() => run_command("photos"))
+    wait(1m)  // The server may still be acting on a call that went wrong.
+
+    recorded = recorded_files()
+    for name in recorded {
+      expect Peers.entered.values().any(upload => upload.file_name == name)
+    }
+
+    earlier_uploads = Peers.received.size
+    expect run_command("photos").exit_code == 0
+    expect Peers.received[earlier_uploads..].all(upload => not recorded.has(upload.file_name))
+    expect entered_titles() == ["Dawn", "Dusk"] and recorded_files().sorted() == ["a.jpg", "b.png"]
+  })
+}
+
+test "what was reported as confirmed survives a power cut" {
+  with_two_entries(() => {
+    run = simulate(() => run_command("photos"))
+    power_loss()
+    for name in ["a.jpg", "b.png"] {
+      if run.stdout.contains("{name}: confirmed") { expect recorded_files().has(name) }
+    }
+  })
+}
+
+test "a manifest that can't be saved stops the run after one upload" {
+  with_two_entries(() => {
+    set_disk_fault(:full)
+    run = run_command("photos")
+    expect run.exit_code == 3 and Peers.received.size == 1
+    expect run.stderr.contains(`"a.jpg" was confirmed, but the manifest can't be saved`)
+
+    set_disk_fault(:ok)
+    expect run_command("photos").exit_code == 0 and entered_titles() == ["Dawn", "Dusk"]
+  })
+}
+
+test "of several runs at once, each entry is uploaded by only one" {
+  with_two_entries(() => {
+    runs = simulate(
+      only: [],
+      () => tasks.map(["photos", "photos/", "./photos"], name => run_command(name)),
+    )
+    expect runs.any(run => run.exit_code == 0) and Peers.received.size == 2
+    for run in runs.filter(run => run.exit_code != 0) {
+      expect run == CommandResult {
+        exit_code: 2,
+        stderr: "contest-submit: another run is submitting this folder\n",
+      }
+    }
   })
 }

@@ -65,6 +65,8 @@ pub fn Manifest.open(folder: Setting, contest_id: Str) -> Manifest {
   // Otherwise one contest's confirmations would pass for another's, which would get no entries.
   if saved.contest_id != contest_id { fail OpenError.other_contest(path.display(), contest_id) }
 
+  // The last run may have ended before its save was durable, and this one is about to rely on it.
+  io.sync_parent(path)
   Manifest { path, contest_id, records: saved.confirmed, lock }
 }
 

@@ -7,10 +7,12 @@ import http.server
 import json
 import os
 import pathlib
+import queue
 import subprocess
 import threading
 
 received = []  # Each upload's key and its fields, including repeats.
+on_upload = []  # Each of these is called before one upload is answered.
 
 
 class Contest(http.server.BaseHTTPRequestHandler):
@@ -23,6 +25,8 @@ class Contest(http.server.BaseHTTPRequestHandler):
             for part in form.iter_parts()
         }
         received.append((self.headers["Idempotency-Key"], fields))
+        if on_upload and on_upload.pop(0)() == "no answer":
+            return
         self.send_response(201)
         self.send_header("Content-Length", "0")
         self.end_headers()
@@ -78,6 +82,26 @@ def every_way_to_name_the_folder_finds_its_manifest():
     assert received == expected and os.path.exists("home/named.manifest.json")
 
 
-for test in [entries_arrive_whole, every_way_to_name_the_folder_finds_its_manifest]:
+def a_killed_run_resumes_with_the_same_key():
+    a, b, c = [write_entry(f"killed/{name}", name.encode(), name) for name in "abc"]
+    started = queue.Queue()
+
+    def kill():
+        started.get(timeout=50).kill()
+        return "no answer"
+
+    on_upload.extend([lambda: None, kill])
+    run = subprocess.Popen([os.environ["PROGRAM"], "killed"], env=environment, stdout=subprocess.DEVNULL)
+    started.put(run)
+    assert run.wait(timeout=50) == -9
+    submit("killed")
+    assert received == [a, b, b, c]
+
+
+for test in [
+    entries_arrive_whole,
+    every_way_to_name_the_folder_finds_its_manifest,
+    a_killed_run_resumes_with_the_same_key,
+]:
     received.clear()
     test()

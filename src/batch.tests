@@ -1,0 +1,56 @@
+// These tests look at the order of a batch's calls to the network and the disk.
+import rate_limit { WindowLimit }
+import system { FakeDisk, FakeEnv }
+import web { Http }
+
+const names: List<Text> = ["a.jpg", "b.jpg", "c.jpg"]
+
+fn disk_with_entries() -> FakeDisk {
+  var disk = FakeDisk.new()
+  for name in names {
+    disk.write_file("photos/{name}", "pixels of {name}")
+    disk.write_file("photos/{name}.json", `{"title": "Dawn", "category": "nature"}`)
+  }
+
+  disk
+}
+
+with Fs, Disk, FileInfo, FileControl = disk_with_entries(),
+  Http = web.FakeHttp {},
+  Env = FakeEnv { vars: Map.of_pairs([("CONTEST_URL", "https://contest.example/entries")]) }
+
+fn submit_photos() -> List<Outcome> {
+  server = Contest.from_settings(WindowLimit { n: 10, per: 1m }, 1m)
+  manifest = Manifest.open("photos", server.id)
+  var batch = Batch("photos", server, manifest)
+  batch.submit_all(names)
+}
+
+table Reply | status: u16? {
+  created   | 201
+  rejected  | 422
+  broken    | 500
+  silent    | none
+}
+
+fn confirmations() -> Int {
+  Http.send.calls.count(call => call.result is some(:ok(sent)) and sent.status() == 201)
+}
+
+// Disk.publish is the step of a save that puts the new manifest in place.
+test "the server's confirmation always comes before the manifest's record" (replies: List<Reply>) {
+  Http.replies =
+    replies.map(reply => if reply.status is some(status) { web.reply(status) } else { :timed_out })
+  outcomes = submit_photos()
+
+  expect before Disk.publish(_, _, _) {
+    last Http.send returned :ok(sent)
+      and sent.status() == 201
+      and confirmations() == Disk.publish.calls.size + 1
+  }
+
+  // Each confirmation is saved before the next upload, so a crash can forget at most one.
+  expect before Http.send(_, _, _) { Disk.publish.calls.size == confirmations() }
+  expect Disk.publish.calls.size == confirmations()
+  expect outcomes.count(outcome => outcome is :confirmed) == confirmations()
+}
