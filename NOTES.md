@@ -15,3 +15,21 @@
 4. An entry with no title or no category is reported, and never sent.
 5. Wherever a run is stopped, running it again finishes the job, and nothing is entered twice.
 6. A run never uploads faster than the limit that it was given.
+
+## Other rules
+- Hidden files are ignored. Anything else that isn't an entry or its metadata is reported, including
+  a subfolder. A name that ends in `.json` is never an entry.
+- A title or category that's null or only whitespace counts as missing. Metadata with an unknown or
+  repeated name is reported and not sent, so a misspelled statement isn't dropped unnoticed.
+- Entries go in order of name. Two with the same bytes and metadata are one entry, and are sent once.
+- An upload gets five attempts, which are made after no reply or a 408, 429, 500, 502, 503 or 504.
+  They come before any later entry, and wait, without printing anything, as Retry-After asks.
+- Each run counts its uploads from zero, so a quick rerun relies on the server's 429 to slow it.
+- If the server can't be reached, redirects, or ends with 401, 404, 405, 429 or 503, the remaining
+  entries are checked but not tried. After any other failure, the run goes on to the next entry.
+- A 409 isn't a confirmation, and redirects aren't followed. A refused entry is tried by each run.
+- A run won't start if the manifest is damaged or is for another `CONTEST_URL`, or while another
+  run has the folder. It stops as soon as the manifest can't be saved.
+- A link that leads out of the folder is reported and not sent. The folder itself may be named by a
+  link, unless that link is somewhere inside the folder's parent.
+- An entry is held in memory while it's sent, which takes about twice its size.
