@@ -211,6 +211,23 @@ test "a second run sends only what's new, however the folder is spelled" {
   })
 }
 
+test "a long manifest keeps every record, whichever run added it" {
+  with_two_entries(() => {
+    var names: List<Text> = ["a.jpg", "b.png"]
+    for round in 0..3 {
+      for number in 0..6 {
+        name = "été {round}-{number}.jpg"
+        write_entry(name, name)
+        names.push(name)
+      }
+
+      expect run_command("photos").exit_code == 0
+      expect recorded_files() == names
+      expect Peers.received.map(upload => upload.file_name) == names
+    }
+  })
+}
+
 test "a copy of an entry is sent once" {
   with_two_entries(() => {
     write_entry("c.jpg", "Dawn")

@@ -9,6 +9,12 @@ pub data Record { file: Text, key: Key, confirmed_at: Moment }
 data ManifestFile { contest_id: Text, confirmed: List<Record> }
 ManifestFile is Json { is_saved = true }
 
+// Whether a manifest file with these contents is for this contest, and has just these records.
+spec fn lists(contents: [u8], contest_id: Str, records: List<Record>) -> Bool {
+  text = json.unmarked(contents)
+  is_utf8(text) and json.means_as_saved(text, ManifestFile { contest_id, confirmed: records })
+}
+
 // While this exists, no other run can open the same folder's manifest.
 pub type Manifest {
   path: Path,
@@ -48,6 +54,30 @@ fn path_beside(folder: Setting) -> Path {
 // Only a missing manifest counts as empty. Starting afresh after any other failure would upload
 // confirmed entries again.
 pub fn Manifest.open(folder: Setting, contest_id: Str) -> Manifest {
+  claim if succeeds { result.contest_id == contest_id }
+
+  // It has exactly the records that its file lists, or none if there's no file.
+  claim if succeeds {
+    (any io.read(path, _) returned contents {
+      path == result.path and lists(contents, contest_id, result.records)
+    })
+      or any io.read(path, _) failed io.Error { reason: :missing, .. } {
+        path == result.path and result.records.is_empty()
+      }
+  }
+
+  // Whatever was saved for this contest is read back as it was, unless the disk fails.
+  claim every io.read(_, _) returned contents {
+    every saved: List<Record> {
+      if lists(contents, contest_id, saved) {
+        fails io.Error or (succeeds and result.records == saved)
+      }
+    }
+  }
+
+  // The file is only read under the lock, or another run could add to it afterward.
+  claim before io.read(_, _) { io.lock(shared: false) returned _ }
+
   // The lock is on the folder, since each save replaces the manifest's file.
   lock = io.lock("{folder}", wait: 0s) catch io.Error { reason: :busy, .. } {
     fail OpenError.in_use
@@ -58,16 +88,27 @@ pub fn Manifest.open(folder: Setting, contest_id: Str) -> Manifest {
     return Manifest { path, contest_id, records: [], lock }
   }
 
-  saved = json.decode_saved<ManifestFile>(source) catch e {
+  records = parse_records(source, path, contest_id)
+
+  // The last run may have ended before its save was durable, and this one is about to rely on it.
+  io.sync_parent(path)
+  Manifest { path, contest_id, records, lock }
+}
+
+fn parse_records(source: [u8], path: Path, contest_id: Str) -> List<Record> {
+  claim if succeeds { lists(source, contest_id, result) }
+  claim every saved: List<Record> {
+    if lists(source, contest_id, saved) { succeeds and result == saved }
+  }
+
+  file = json.decode_saved<ManifestFile>(source) catch e {
     fail OpenError.damaged(path.display(), e)
   }
 
   // Otherwise one contest's confirmations would pass for another's, which would get no entries.
-  if saved.contest_id != contest_id { fail OpenError.other_contest(path.display(), contest_id) }
+  if file.contest_id != contest_id { fail OpenError.other_contest(path.display(), contest_id) }
 
-  // The last run may have ended before its save was durable, and this one is about to rely on it.
-  io.sync_parent(path)
-  Manifest { path, contest_id, records: saved.confirmed, lock }
+  file.confirmed
 }
 
 pub fn Manifest.find_by_key(self, key: Str) -> read Record? {
@@ -76,12 +117,34 @@ pub fn Manifest.find_by_key(self, key: Str) -> read Record? {
 
 pub fn Manifest.has_file(self, name: Str) -> Bool { @records.any(record => record.file == name) }
 
-// The save is atomic and durable, so a crash leaves the manifest with or without this entry.
 pub fn Manifest.add(edit self, entry: Entry) {
   claim @records.size == old @records.size + 1 and @records[..@records.size - 1] == old @records
   claim @records.last() is some(added) and added.key == entry.key and added.file == entry.name
+  claim @path == old @path and @contest_id == old @contest_id
+
+  // It saves the manifest as it leaves it, and fails if it can't.
+  claim Manifest.save.calls.size == 1
+  claim every Manifest.save(saved) returned _ { saved.is_same_as(self) }
+  claim every Manifest.save(saved) failed _ { saved.is_same_as(self) and fails }
+  claim never uses files except [Manifest.save]
 
   @records.push(Record { file: entry.name, key: entry.key, confirmed_at: Clock.now() })
+  @save()
+}
+
+spec fn Manifest.is_same_as(self, other: Manifest) -> Bool {
+  @path == other.path and @contest_id == other.contest_id and @records == other.records
+}
+
+// The save is atomic and durable, so a crash leaves either the old records or the new ones.
+fn Manifest.save(self) {
+  claim before io.save(path, contents, durable) {
+    path == @path and durable and lists(contents, @contest_id, @records)
+  }
+
+  claim if succeeds { io.save returned _ }
+  claim never uses files except [io.save]
+
   encoded = json.encode(ManifestFile { contest_id: @contest_id, confirmed: @records })
   io.save(@path, "{json.pretty(encoded)}\n")
 }

@@ -98,10 +98,18 @@ def a_killed_run_resumes_with_the_same_key():
     assert received == [a, b, b, c]
 
 
+def a_large_folder_is_uploaded_once():
+    expected = [write_entry(f"large/{number:04}.txt", b"%d" % number, "Haiku") for number in range(500)]
+    submit("large", "--limit", "500")
+    assert submit("large", "--limit", "500").count(": already confirmed\n") == 500
+    assert received == expected
+
+
 for test in [
     entries_arrive_whole,
     every_way_to_name_the_folder_finds_its_manifest,
     a_killed_run_resumes_with_the_same_key,
+    a_large_folder_is_uploaded_once,
 ]:
     received.clear()
     test()
