@@ -2,6 +2,7 @@
 import io
 import printf
 import ./contest { Contest }
+import ./entries { Entry }
 import ./folder
 import ./manifest { Manifest }
 
@@ -25,10 +26,32 @@ pub fn Batch.new(path: Path, take server: Contest, take manifest: Manifest) -> B
 // The run can't go on, since it couldn't record any other entry either.
 pub data NotRecorded { name: Text, cause: io.Error }
 
+// Whether the server has confirmed an upload with this entry's key or its name.
+pub spec fn was_confirmed(entry: Entry) -> Bool {
+  any Contest.upload(_, earlier) returned :confirmed {
+    earlier.key == entry.key or earlier.name == entry.name
+  }
+}
+
+spec fn has_every_confirmation(manifest: Manifest) -> Bool {
+  every Contest.upload(_, entry) returned answer {
+    if answer is :confirmed {
+      any record in manifest.records { record.key == entry.key and record.file == entry.name }
+    }
+  }
+}
+
 // Prints a line for each name as soon as its outcome is known.
 pub fn Batch.submit_all(edit self, names: [Text]) -> List<Outcome> {
+  claim before Contest.upload(_, entry) {
+    not (old @manifest).covers(entry) and not was_confirmed(entry)
+  }
+
   var outcomes = List<Outcome>()
   for name in names {
+    invariant (old @manifest.records).is_prefix_of(@manifest.records)
+    invariant has_every_confirmation(@manifest)
+
     report = @submit(name)
     detail = if report.detail is some(text) { ": {text}" } else { "" }
     Console.print(printf.replace_control_chars("{name}: {report.outcome.label}{detail}"))
@@ -44,11 +67,14 @@ fn Batch.submit(edit self, name: Str) -> Report {
     every record in old @manifest.records { record.key != entry.key and record.file != entry.name }
   }
 
+  claim before Contest.upload(_, _) { Contest.upload never called }
+
   claim @manifest.records.first_items(old @manifest.records.size) == old @manifest.records
 
   // An entry is added to the manifest exactly when the server has confirmed it.
   claim before Manifest.add(_, entry) { Contest.upload(_, entry) returned :confirmed }
   claim after Contest.upload(_, entry) returned :confirmed { Manifest.add(_, entry) called }
+  claim has_every_confirmation(@manifest)
 
   entry = folder.read_entry(@path, name) catch problem {
     return Report { outcome: :not_sent, detail: "{problem}" }

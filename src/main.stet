@@ -11,6 +11,14 @@ import ./contest { Contest }
 import ./folder
 import ./manifest { Manifest }
 
+// Nothing is uploaded if its key or its name was in the manifest when the run began, or has been
+// confirmed since.
+claim before Contest.upload(_, entry) {
+  Manifest.open returned _
+    and (every Manifest.open returned opened { not opened.covers(entry) })
+    and not batch.was_confirmed(entry)
+}
+
 // Batch.submit's claims cover the whole program, since there's no other way to upload or to record.
 claim never uses network except [Contest.upload]
 claim never uses files except [files.read, io.lock, io.sync_parent, Manifest.add]

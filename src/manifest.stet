@@ -111,6 +111,11 @@ fn parse_records(source: [u8], path: Path, contest_id: Str) -> List<Record> {
   file.confirmed
 }
 
+// Whether this entry was confirmed, under any name, or another version of its file was.
+pub spec fn Manifest.covers(self, entry: Entry) -> Bool {
+  any record in @records { record.key == entry.key or record.file == entry.name }
+}
+
 pub fn Manifest.find_by_key(self, key: Str) -> read Record? {
   @records.first_where(record => record.key == key)
 }
