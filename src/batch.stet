@@ -76,6 +76,9 @@ fn Batch.submit(edit self, name: Str) -> Report {
   claim after Contest.upload(_, entry) returned :confirmed { Manifest.add(_, entry) called }
   claim has_every_confirmation(@manifest)
 
+  // What's uploaded is what was read from the folder.
+  claim before Contest.upload(_, entry) { folder.read_entry(old @path, name) returned entry }
+
   entry = folder.read_entry(@path, name) catch problem {
     return Report { outcome: :not_sent, detail: "{problem}" }
   }

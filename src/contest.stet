@@ -45,8 +45,34 @@ pub type Setback =
 // The file's name has characters that a form can't carry.
 pub data UnsendableName {}
 
+spec fn are_parts_of(parts: [multipart.Part], entry: Entry) -> Bool {
+  parts is [
+    :field("title", title),
+    :field("category", category),
+    :field("statement", statement),
+    :file("file", name, _, content),
+  ]
+    and title == entry.metadata.title
+    and category == entry.metadata.category
+    and statement == entry.metadata.statement
+    and name == entry.name
+    and content == entry.content
+}
+
 pub fn Contest.upload(self, entry: Entry) -> Answer fails UnsendableName {
   claim before web.Client.send(_, _, call) { call.headers == [("idempotency-key", entry.key)] }
+
+  // The form holds the bytes and the metadata that the key was made from, and nothing else.
+  claim before multipart.encode(parts) { are_parts_of(parts, entry) }
+  claim before web.Client.send(_, _, call) {
+    call.method == "POST" and any multipart.encode(_) returned form {
+      call.body is :bytes(content_type, body)
+        and content_type == form.content_type
+        and body == form.body
+    }
+  }
+
+  claim never uses network except [web.Client.send]
   claim if succeeds and result is :confirmed {
     any web.Http.send(_, _, _) returned :ok(sent) {
       sent.status() is some(status) and 200 <= status < 300

@@ -42,8 +42,20 @@ pub fn Metadata.new(title: Str, category: Str, statement: Str) -> Metadata {
 
 data MetadataFile is Json { title: Text?, category: Text?, statement: Text? }
 
+// Whether a metadata file with these contents gives this title, category and statement.
+pub spec fn states(source: [u8], metadata: Metadata) -> Bool {
+  any file: MetadataFile {
+    json.means_strictly(json.unmarked(source), file)
+      and file.title == metadata.title
+      and file.category == metadata.category
+      and (file.statement else "") == metadata.statement
+  }
+}
+
 // An unknown name is refused, or a misspelled "statement" would be submitted as none at all.
 pub fn Metadata.parse(source: [u8]) -> Metadata {
+  claim if succeeds { states(source, result) }
+
   file = json.decode_strict<MetadataFile>(source) catch e { fail MetadataError.malformed("{e}") }
   Metadata(file.title else "", file.category else "", file.statement else "")
 }
@@ -74,6 +86,8 @@ pub type Entry {
   claim @key == key_of(@content, @metadata)
 
 pub fn Entry.new(name: Str, take content: List<u8>, take metadata: Metadata) -> Entry {
+  claim result.name == name and result.content == old content and result.metadata == old metadata
+
   key = key_of(content, metadata)
   Entry { name, content, metadata, key }
 }

@@ -34,6 +34,17 @@ pub fn names_to_submit(listing: [Text]) -> List<Text> {
 }
 
 pub fn read_entry(folder: Path, name: Str) -> Entry {
+  // An entry is made from the file of that name, and from that file's own metadata.
+  claim if succeeds {
+    result.name == name
+      and (any read_regular_file(from, file) returned content {
+        from == folder and file == name and content == result.content
+      })
+      and any read_regular_file(from, file) returned source {
+        from == folder and file == name + ".json" and entries.states(source, result.metadata)
+      }
+  }
+
   if name.ends_with(metadata_suffix) { fail Problem.no_entry }
 
   content = read_regular_file(folder, name)
@@ -49,9 +60,16 @@ pub fn read_entry(folder: Path, name: Str) -> Entry {
   Entry(name, content, metadata)
 }
 
+// Since the name is data, the path can't be used if it's a link that leads out of the folder.
+fn path_in(folder: Path, name: Str) -> Path { "{folder}/{name}" }
+
 // It looks before it reads, since reading a named pipe would wait forever.
 fn read_regular_file(folder: Path, name: Str) -> List<u8> {
-  path: Path = "{folder}/{name}"
+  claim if succeeds {
+    any io.read(from, _) returned content { from == path_in(folder, name) and content == result }
+  }
+
+  path = path_in(folder, name)
   stat = io.stat(path) catch e { fail Problem.unreadable(e) }
   if stat is some(found) and found.kind is not :file { fail Problem.not_a_file(name) }
 

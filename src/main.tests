@@ -1,10 +1,12 @@
 // These tests run the real main against a fake contest, on a simulated disk, network and clock.
+import codec
 import json
 import multipart
+import sha256
 import tasks
 import server/scenarios {
   CommandResult, FakeResponse, PeerRequest, Peers, peer_address, power_loss, read_file, remove_file,
-  run_command, set_disk_fault, set_peer, wait, write_file,
+  run_command, set_disk_fault, set_peer, start_command, wait, write_file,
 }
 
 with scenarios
@@ -34,6 +36,12 @@ fn read_upload(request: PeerRequest) -> Upload {
   }
 }
 
+// The key as README.md describes it, worked out from what arrived.
+fn Upload.key(self) -> Text {
+  fields = [@title, @category, @statement].map(field => "{field.size}:{field}").join("")
+  codec.hex(sha256.sha256(concat([fields, @content])))
+}
+
 shared type FakeContest {
   entered: Map<Text, Upload> = Map(),  // One for each key.
   received: List<Upload> = [],         // Including repeats.
@@ -52,6 +60,7 @@ FakeContest is Peers {
     key = request.header("idempotency-key") else panic("an upload has no key")
     upload = read_upload(request) catch e { panic("an upload can't be read: {e}") }
     expect not upload.title.is_blank() and not upload.category.is_blank()
+    expect key == upload.key()
 
     @received.push(upload)
     @arrivals.push(request.at)
@@ -123,6 +132,20 @@ test "each entry arrives whole, with its metadata" (content: List<u8>) {
         content: "pixels of b.png".bytes,
       },
     ]
+  })
+}
+
+test "metadata arrives as it was written" (text: Text) {
+  with_two_entries(() => {
+    fields: List<Text> = ["{text}title", " category\r\n{text}", "{text}\n--\r{text}"]
+    [title, category, statement] = fields.map(field => json.quote(field)) else panic("there are 3")
+    write_file(
+      "photos/a.jpg.json",
+      "\{\"title\": {title}, \"category\": {category}, \"statement\": {statement}\}",
+    )
+    expect run_command("photos").exit_code == 0
+    upload = Peers.received[0]
+    expect [upload.title, upload.category, upload.statement] == fields
   })
 }
 
@@ -328,6 +351,19 @@ test "it waits for as long as the server asks" {
     Peers.mishaps = [FakeResponse { status: 429, headers: [("retry-after", "3600")] }]
     expect run_command("photos").exit_code == 0
     expect 1h <= Peers.arrivals[1] - Peers.arrivals[0] < 61m
+  })
+}
+
+test "a retry sends the same entry, even if its file is saved again meanwhile" {
+  with_two_entries(() => {
+    Peers.mishaps = [FakeResponse { status: 503, headers: [("retry-after", "60")] }]
+    run = start_command("photos")
+    wait(30s)
+    expect Peers.received.size == 1
+    write_entry("a.jpg", "Daybreak")
+    write_file("photos/a.jpg", "retouched pixels")
+    expect run.wait_for_exit(2m) == 0
+    expect Peers.received[1] == Peers.received[0] and entered_titles() == ["Dawn", "Dusk"]
   })
 }
 
