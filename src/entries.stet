@@ -2,9 +2,12 @@
 import codec
 import json { Json }
 import sha256 { Sha256 }
-import unicode
 
-pub fn is_filled_in(text: Str) -> Bool { not unicode.trim(text).is_empty() }
+pub fn is_filled_in(text: Str) -> Bool {
+  claim result == any char in text.char_list() { not char.is_space() }
+
+  text.chars.any(char => not char.is_space())
+}
 
 pub type Metadata {
   pub readonly title: Text,
@@ -44,8 +47,9 @@ data MetadataFile is Json { title: Text?, category: Text?, statement: Text? }
 
 // Whether a metadata file with these contents gives this title, category and statement.
 pub spec fn states(source: [u8], metadata: Metadata) -> Bool {
-  any file: MetadataFile {
-    json.means_strictly(json.unmarked(source), file)
+  text = json.unmarked(source)
+  is_utf8(text) and any file: MetadataFile {
+    json.means_strictly(text, file)
       and file.title == metadata.title
       and file.category == metadata.category
       and (file.statement else "") == metadata.statement
@@ -55,6 +59,9 @@ pub spec fn states(source: [u8], metadata: Metadata) -> Bool {
 // An unknown name is refused, or a misspelled "statement" would be submitted as none at all.
 pub fn Metadata.parse(source: [u8]) -> Metadata {
   claim if succeeds { states(source, result) }
+  claim every metadata: Metadata {
+    if states(source, metadata) { succeeds and result == metadata }
+  }
 
   file = json.decode_strict<MetadataFile>(source) catch e { fail MetadataError.malformed("{e}") }
   Metadata(file.title else "", file.category else "", file.statement else "")
@@ -64,15 +71,50 @@ pub fn Metadata.parse(source: [u8]) -> Metadata {
 pub type Key = Text
 
 // Each field follows its length, so text can't move from one to the next without changing the key.
+spec fn framed(field: [u8]) -> [u8] { signed_decimal(field.size) + [':'] + field }
+
+spec fn hashed_bytes(content: [u8], metadata: Metadata) -> [u8] {
+  framed(metadata.title) + framed(metadata.category) + framed(metadata.statement) + content
+}
+
 // Manifests and servers remember keys, so any change here would submit old entries again.
 pub fn key_of(content: [u8], metadata: Metadata) -> Key uses nothing {
+  claim result == codec.hex_of(sha256.sha256_of(hashed_bytes(content, metadata)))
+
   var hash = Sha256.new()
   for field in [metadata.title, metadata.category, metadata.statement] {
     hash.add("{field.size}:{field}")
   }
 
   hash.add(content)
+  proof hash.digest_matches_spec(hashed_bytes(content, metadata))
   codec.hex(hash.digest())
+}
+
+// So two different entries can only share a key if their hashes collide.
+pub proof fn different_entries_hash_different_bytes(a: Entry, b: Entry) {
+  require hashed_bytes(a.content, a.metadata) == hashed_bytes(b.content, b.metadata)
+  claim a.content == b.content and a.metadata == b.metadata
+
+  (x, y) = (a.metadata, b.metadata)
+  (x3, y3) = (framed(x.statement) + a.content, framed(y.statement) + b.content)
+  (x2, y2) = (framed(x.category) + x3, framed(y.category) + y3)
+  frame_ends_in_one_place(x.title, x2, y.title, y2)
+  frame_ends_in_one_place(x.category, x3, y.category, y3)
+  frame_ends_in_one_place(x.statement, a.content, y.statement, b.content)
+}
+
+proof fn frame_ends_in_one_place(a: [u8], after_a: [u8], b: [u8], after_b: [u8]) {
+  require framed(a) + after_a == framed(b) + after_b
+  claim a == b and after_a == after_b
+
+  (m, n) = (signed_decimal(a.size), signed_decimal(b.size))
+  whole = framed(a) + after_a
+  prove not m.has(':') and not n.has(':')
+  prove whole[m.size] == ':' and whole[n.size] == ':'
+  prove m.size == n.size
+  prove whole[..m.size] == m and whole[..n.size] == n
+  distinct_ints_print_differently(a.size, b.size)
 }
 
 // This holds the file's bytes, so those that are sent are the ones that the key was made from, even

@@ -13,6 +13,8 @@ test "a title or a category that's absent, null or blank is missing" {
   expect Metadata.parse(`{}`) fails :no_title_or_category
 }
 
+test "a title in any script is filled in" { expect is_filled_in(each("7", "?", "é", " 夜 ", "🌅")) }
+
 test "metadata that might not say what was meant is refused" {
   source = each(
     "",
