@@ -43,12 +43,25 @@ spec fn has_every_confirmation(manifest: Manifest) -> Bool {
 
 // Prints a line for each name as soon as its outcome is known.
 pub fn Batch.submit_all(edit self, names: [Text]) -> List<Outcome> {
+  // Nothing is uploaded that was confirmed before this batch, or earlier in it.
   claim before Contest.upload(_, entry) {
     not (old @manifest).covers(entry) and not was_confirmed(entry)
   }
 
+  // Each name has its turn, in order, and its outcome is passed on.
+  claim before Batch.submit(_, name) { names.get(Batch.submit.calls.size) == name }
+  claim if succeeds {
+    result.size == names.size
+      and Console.print.calls.size == names.size
+      and every at, call in Batch.submit.calls { call.result?.outcome == result.get(at) }
+  }
+
   var outcomes = List<Outcome>()
-  for name in names {
+  for at, name in names {
+    invariant outcomes.size == at
+      and Batch.submit.calls.size == at
+      and Console.print.calls.size == at
+    invariant every turn, call in Batch.submit.calls { call.result?.outcome == outcomes.get(turn) }
     invariant (old @manifest.records).is_prefix_of(@manifest.records)
     invariant has_every_confirmation(@manifest)
 
@@ -68,7 +81,6 @@ fn Batch.submit(edit self, name: Str) -> Report {
   }
 
   claim before Contest.upload(_, _) { Contest.upload never called }
-
   claim @manifest.records.first_items(old @manifest.records.size) == old @manifest.records
 
   // An entry is added to the manifest exactly when the server has confirmed it.
@@ -78,6 +90,27 @@ fn Batch.submit(edit self, name: Str) -> Report {
 
   // What's uploaded is what was read from the folder.
   claim before Contest.upload(_, entry) { folder.read_entry(old @path, name) returned entry }
+
+  // An entry that's fit and new is uploaded, as long as the server is taking any.
+  claim folder.read_entry(old @path, name) called
+  claim after folder.read_entry returned entry {
+    (old @manifest).covers(entry) or not old @is_server_available or Contest.upload(_, entry) called
+  }
+
+  claim @is_server_available
+    == (old @is_server_available and not Contest.upload returned :failed(:unavailable, _))
+
+  // What isn't fit is reported, and only an entry that's in the manifest is reported as confirmed.
+  claim if folder.read_entry failed {
+    succeeds and result.outcome is :not_sent and result.detail is not none
+  }
+
+  claim if Manifest.add failed { fails }
+  claim if succeeds and result.outcome is :confirmed | :already_confirmed {
+    any folder.read_entry returned entry {
+      any record in @manifest.records { record.key == entry.key }
+    }
+  }
 
   entry = folder.read_entry(@path, name) catch problem {
     return Report { outcome: :not_sent, detail: "{problem}" }

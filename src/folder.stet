@@ -27,6 +27,11 @@ pub Problem is Shown {
 // Returns the names that a run has to account for. Only hidden files and the entries' own metadata
 // are left out, so that anything that was meant as an entry is either sent or reported.
 pub fn names_to_submit(listing: [Text]) -> List<Text> {
+  claim every name in result { listing.has(name) and not name.starts_with(".") }
+  claim every name in listing {
+    result.has(name) or name.starts_with(".") or name.ends_with(".json")
+  }
+
   visible = listing.filter(name => not name.starts_with("."))
   files = visible.filter(name => not name.ends_with(metadata_suffix))
   their_metadata = Set.of(files.map(name => name + metadata_suffix))

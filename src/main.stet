@@ -48,6 +48,9 @@ table Exit        | code: u8 {
 
 // Prints the totals and what to do next.
 fn conclude(outcomes: [Outcome]) -> Exit {
+  claim (result.code == 0)
+    == every outcome in outcomes { outcome is :confirmed | :already_confirmed }
+
   confirmed = outcomes.count(outcome => outcome is :confirmed | :already_confirmed)
   Console.print("Confirmed: {confirmed} of {outcomes.size}.")
   if outcomes.any(outcome => outcome is :unconfirmed | :not_tried) {
@@ -63,6 +66,17 @@ fn conclude(outcomes: [Outcome]) -> Exit {
 fn give_up(exit: Exit, message: LogLine) -> u8 { io.report(exit.code, "contest-submit: {message}") }
 
 fn main() -> u8 {
+  claim before Batch.submit_all(_, names) {
+    any io.list_names returned listing { names == folder.names_to_submit(listing) }
+  }
+
+  // Unless it only prints its help, a run exits with 0 only if every entry is confirmed.
+  claim if result == 0 and cli.read never failed {
+    any Batch.submit_all returned outcomes {
+      every outcome in outcomes { outcome is :confirmed | :already_confirmed }
+    }
+  }
+
   options = cli.read<Options>("contest-submit") catch e { return cli.report(e) }
   max_rate = WindowLimit { n: options.limit, per: options.per }
   server = Contest.from_settings(max_rate, options.timeout) catch e {
