@@ -19,6 +19,13 @@ claim before Contest.upload(_, entry) {
     and not batch.was_confirmed(entry)
 }
 
+// Every request is made by a client that has the limit from the command line.
+claim before web.Client.send(api, _, _) {
+  any cli.read<Options> returned options {
+    api.max_rate is some(rate) and rate.n == options.limit and rate.per == options.per
+  }
+}
+
 // Batch.submit's claims cover the whole program, since there's no other way to upload or to record.
 claim never uses network except [Contest.upload]
 claim never uses files except [files.read, io.lock, io.sync_parent, Manifest.add]

@@ -340,6 +340,26 @@ test "uploads and their retries stay under the limit" (limit: SmallLimit, mishap
   })
 }
 
+test "by default, there are at most 10 uploads in a minute" {
+  with_two_entries(() => {
+    for number in 0..19 { write_entry("c{number}", "c{number}") }
+    (options, limit, per) = each(("", 10, 1m), ("--limit 7", 7, 1m), ("--per 1h", 10, 1h))
+    expect run_command("photos {options}").exit_code == 0
+
+    arrivals = Peers.arrivals
+    expect arrivals.size == 21 and arrivals[limit - 1] - arrivals[0] < 5s
+    for i in limit..arrivals.size { expect per <= arrivals[i] - arrivals[i - limit] < per + 5s }
+  })
+}
+
+test "by default, an attempt may take 5 minutes" {
+  with_two_entries(() => {
+    (delay_ms, uploads) = each((299_000, 2), (301_000, 3))
+    Peers.mishaps = [FakeResponse { delay_ms }]
+    expect run_command("photos").exit_code == 0 and Peers.received.size == uploads
+  })
+}
+
 test "the widest limits are accepted" {
   with_two_entries(() => {
     expect run_command("photos --limit 2147483647 --per 8784h --timeout 8784h").exit_code == 0
