@@ -422,6 +422,29 @@ test "while the server is down or busy, only the first entry is tried" {
   })
 }
 
+test "a redirect or a wrong address stops the uploads, and the redirect isn't followed" {
+  with_two_entries(() => {
+    status = each(301, 302, 303, 307, 308, 404, 405)
+    location = "{peer_address(each("contest", "elsewhere"))}/entries"
+    Peers.mishaps = [FakeResponse { status, headers: [("location", location)] }]
+    run = run_command("photos")
+    expect run.exit_code == 3 and run.stdout.contains("b.png: not tried\n")
+    expect Peers.received.size == 1 and recorded_files().is_empty()
+  })
+}
+
+test "after any other failure the run goes on, and the next run tries that entry again" {
+  with_two_entries(() => {
+    (status, attempts, exit_code) = each((403, 1, 1), (409, 1, 3), (408, 5, 3), (502, 5, 3))
+    Peers.mishaps = List.filled(attempts, FakeResponse { status })
+    expect run_command("photos").exit_code == exit_code
+    expect Peers.received.size == attempts + 1 and recorded_files() == ["b.png"]
+
+    expect run_command("photos").exit_code == 0
+    expect Peers.received.size == attempts + 2 and recorded_files() == ["b.png", "a.jpg"]
+  })
+}
+
 // ## Crashes and races
 
 test "wherever a run is stopped, the next one finishes the job, and nothing is entered twice" {
