@@ -216,6 +216,33 @@ test "a missing folder, or a bad option or setting, stops the run before any upl
   })
 }
 
+// ## What mustn't leave this machine
+
+test "the token is never sent by plain http to another machine" {
+  with_two_entries(() => {
+    host = each(
+      "contest.example",
+      "192.0.2.1",
+      "[2001:db8::1]",
+      "localhost.example",
+      "127.0.0.1.example",
+    )
+    run = run_command("CONTEST_URL=http://{host}/entries photos")
+    expect run.exit_code == 2 and run.stdout.is_empty()
+    expect run.stderr.contains("can only be sent to an https address or to this machine")
+  })
+}
+
+test "a token is never saved or printed, even if it's in the address" {
+  with_two_entries(() => {
+    set_peer("contest", each(:ok, :down, :drop, :status(401)))
+    run = run_command("CONTEST_URL={peer_address("contest")}/entries?k=placeholder-token photos")
+    expect run.stdout.contains("Confirmed: ")
+    saved = read_file("photos.manifest.json") else ""
+    expect not (run.stdout + run.stderr + saved).contains("placeholder-token")
+  })
+}
+
 // ## The manifest
 
 test "a second run sends only what's new, however the folder is spelled" {

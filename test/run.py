@@ -82,6 +82,36 @@ def every_way_to_name_the_folder_finds_its_manifest():
     assert received == expected and os.path.exists("home/named.manifest.json")
 
 
+def a_link_out_of_the_folder_is_never_sent():
+    # The program may read all of outer/, so its limits alone wouldn't stop the first of these.
+    expected = [write_entry("outer/linked/a.jpg", b"pixels", "Dawn")]
+    for private in ["outer/private", "outer/linked-too/private", "private"]:
+        write_entry(private, b"private", "Private")
+    targets = ["../private", "../linked-too/private", "../../private", os.path.abspath("outer/private")]
+    os.symlink("..", "outer/linked/.up")
+    os.symlink("../private", "outer/linked/.hop")
+    os.symlink("../private.json", "outer/linked/.hop.json")
+    targets += [".up/private", ".hop"]
+
+    # Each target is tried as an entry's file, and as its metadata.
+    held_back = []
+    for number, target in enumerate(targets):
+        for name, suffix in [(f"file-{number}", ""), (f"metadata-{number}", ".json")]:
+            write_entry(f"outer/linked/{name}", name.encode(), name)
+            os.remove(f"outer/linked/{name}{suffix}")
+            os.symlink(target + suffix, f"outer/linked/{name}{suffix}")
+            held_back.append(name)
+
+    # A link that stays inside the folder is followed.
+    expected.append(write_entry("outer/linked/.store/b.jpg", b"more pixels", "Dusk"))
+    os.symlink(".store/b.jpg", "outer/linked/b.jpg")
+    os.symlink(".store/b.jpg.json", "outer/linked/b.jpg.json")
+
+    report = submit("outer/linked", exit_code=1)
+    assert all(f"\n{name}: not sent: can't read " in report for name in held_back), report
+    assert received == expected
+
+
 def a_killed_run_resumes_with_the_same_key():
     a, b, c = [write_entry(f"killed/{name}", name.encode(), name) for name in "abc"]
     started = queue.Queue()
@@ -108,6 +138,7 @@ def a_large_folder_is_uploaded_once():
 for test in [
     entries_arrive_whole,
     every_way_to_name_the_folder_finds_its_manifest,
+    a_link_out_of_the_folder_is_never_sent,
     a_killed_run_resumes_with_the_same_key,
     a_large_folder_is_uploaded_once,
 ]:
