@@ -54,3 +54,31 @@ test "the server's confirmation always comes before the manifest's record" (repl
   expect Disk.publish.calls.size == confirmations()
   expect outcomes.count(outcome => outcome is :confirmed) == confirmations()
 }
+
+// The first release saved this. The id is the SHA-256 of the address, and the key is a.jpg's.
+const first_release_manifest = """
+  \{
+    "contest_id": "dbce4a99c82095c9b974aa1060763765d60e8c5d284b87b5abeca972d742d790",
+    "confirmed": [
+      \{
+        "file": "a.jpg",
+        "key": "d0a3ea2e5e63186f310f9bf4e0fd715f8374860840ceb022faaaa07b38d9dddf",
+        "confirmed_at": "2027-01-05T09:30:27.173519Z"
+      \}
+    ]
+  \}
+  """
+
+test "a manifest from an earlier release is still obeyed" {
+  Fs.write_file("photos.manifest.json", first_release_manifest)
+  Http.replies = [web.reply(201), web.reply(201)]
+  expect submit_photos() == [:already_confirmed, :confirmed, :confirmed]
+  expect Http.sent.size == 2
+}
+
+test "a manifest that can't be read isn't taken for an empty one" {
+  Fs.write_file("photos.manifest.json", first_release_manifest)
+  Fs.denied = ["photos.manifest.json"]
+  expect submit_photos() fails io.Error { reason: :denied, .. }
+  expect Http.sent.is_empty()
+}

@@ -393,11 +393,14 @@ test "the widest limits are accepted" {
   })
 }
 
-test "it waits for as long as the server asks" {
+test "it waits for as long as the server asks, up to a day" {
   with_two_entries(() => {
-    Peers.mishaps = [FakeResponse { status: 429, headers: [("retry-after", "3600")] }]
-    expect run_command("photos").exit_code == 0
-    expect 1h <= Peers.arrivals[1] - Peers.arrivals[0] < 61m
+    status = each(429, 503)
+    (asked, delay) = each((1h, 1h), (24h, 24h), (48h, 24h))
+    Peers.mishaps = [FakeResponse { status, headers: [("retry-after", "{asked.seconds()}")] }]
+    run = start_command("photos")
+    expect run.wait_for_exit(delay + 1h) == 0 and run.stderr().is_empty()
+    expect delay <= Peers.arrivals[1] - Peers.arrivals[0] < delay + 1m
   })
 }
 
@@ -491,6 +494,22 @@ test "wherever a run is stopped, the next one finishes the job, and nothing is e
   })
 }
 
+test "a rerun that's stopped forgets nothing that an earlier run recorded" {
+  with_two_entries(() => {
+    expect run_command("photos").exit_code == 0
+    write_entry("c.jpg", "Noon")
+    _ = simulate(() => run_command("photos"))
+    wait(1m)
+    power_loss()
+    expect recorded_files().first_items(2) == ["a.jpg", "b.png"]
+
+    expect run_command("photos").exit_code == 0
+    expect Peers.received[2..].all(upload => upload.file_name == "c.jpg")
+    expect entered_titles() == ["Dawn", "Dusk", "Noon"]
+    expect recorded_files() == ["a.jpg", "b.png", "c.jpg"]
+  })
+}
+
 test "what was reported as confirmed survives a power cut" {
   with_two_entries(() => {
     run = simulate(() => run_command("photos"))
@@ -510,6 +529,16 @@ test "a manifest that can't be saved stops the run after one upload" {
 
     set_disk_fault(:ok)
     expect run_command("photos").exit_code == 0 and entered_titles() == ["Dawn", "Dusk"]
+  })
+}
+
+test "a run keeps the folder to itself while it waits to upload" {
+  with_two_entries(() => {
+    first = start_command("photos --limit 1 --per 1h")
+    wait(30m)
+    expect recorded_files() == ["a.jpg"]
+    expect run_command("photos").exit_code == 2
+    expect first.wait_for_exit(1h) == 0 and Peers.received.size == 2
   })
 }
 
