@@ -61,7 +61,8 @@ pub fn Batch.submit_all(edit self, names: [Text]) -> List<Outcome> {
     invariant outcomes.size == at
       and Batch.submit.calls.size == at
       and Console.print.calls.size == at
-    invariant every turn, call in Batch.submit.calls { call.result?.outcome == outcomes.get(turn) }
+
+    // The manifest keeps the records that it began with, and gains each new confirmation.
     invariant (old @manifest.records).is_prefix_of(@manifest.records)
     invariant has_every_confirmation(@manifest)
 

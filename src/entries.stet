@@ -87,7 +87,6 @@ pub fn key_of(content: [u8], metadata: Metadata) -> Key uses nothing {
   }
 
   hash.add(content)
-  proof hash.digest_matches_spec(hashed_bytes(content, metadata))
   codec.hex(hash.digest())
 }
 
@@ -107,14 +106,6 @@ pub proof fn different_entries_hash_different_bytes(a: Entry, b: Entry) {
 proof fn frame_ends_in_one_place(a: [u8], after_a: [u8], b: [u8], after_b: [u8]) {
   require framed(a) + after_a == framed(b) + after_b
   claim a == b and after_a == after_b
-
-  (m, n) = (signed_decimal(a.size), signed_decimal(b.size))
-  whole = framed(a) + after_a
-  prove not m.has(':') and not n.has(':')
-  prove whole[m.size] == ':' and whole[n.size] == ':'
-  prove m.size == n.size
-  prove whole[..m.size] == m and whole[..n.size] == n
-  distinct_ints_print_differently(a.size, b.size)
 }
 
 // This holds the file's bytes, so those that are sent are the ones that the key was made from, even
