@@ -73,6 +73,11 @@ pub fn Contest.upload(self, entry: Entry) -> Answer fails UnsendableName {
   }
 
   claim never uses network except [web.Client.send]
+
+  // It makes one call, which the client may retry, unless the form can't be encoded.
+  claim web.Client.send.calls.size <= 1
+  claim web.Client.send called or multipart.encode failed
+
   claim if succeeds and result is :confirmed {
     any web.Http.send(_, _, _) returned :ok(sent) {
       sent.status() is some(status) and 200 <= status < 300
