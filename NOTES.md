@@ -23,8 +23,8 @@
   repeated name is reported and not sent, so a misspelled statement isn't dropped unnoticed.
 - Entries go in order of name. Two with the same bytes and metadata are one entry, and are sent once.
 - An upload gets five attempts, which are made after no reply or a 408, 429, 500, 502, 503 or 504.
-  They come before any later entry, and wait, without printing anything, as Retry-After asks, up
-  to a day for each attempt.
+  They come before any later entry, and wait, without printing anything, as Retry-After asks,
+  up to a day for each attempt.
 - Each run counts its uploads from zero, so a quick rerun relies on the server's 429 to slow it.
 - If the server can't be reached, redirects, or ends with 401, 404, 405, 429 or 503, the remaining
   entries are checked but not tried. After any other failure, the run goes on to the next entry.
