@@ -1,12 +1,13 @@
 // These tests run the real main against a fake contest, on a simulated disk, network and clock.
 import codec
+import file_details
 import json
 import multipart
 import sha256
 import tasks
 import server/scenarios {
-  CommandResult, FakeResponse, PeerRequest, Peers, peer_address, power_loss, read_file, remove_file,
-  run_command, set_disk_fault, set_peer, start_command, wait, write_file,
+  CommandResult, FakeResponse, PeerRequest, Peers, main_host, peer_address, power_loss, read_file,
+  remove_file, run_command, set_disk_fault, set_peer, start_command, wait, write_file,
 }
 
 with scenarios
@@ -517,6 +518,23 @@ test "what was reported as confirmed survives a power cut" {
     for name in ["a.jpg", "b.png"] {
       if run.stdout.contains("{name}: confirmed") { expect recorded_files().has(name) }
     }
+  })
+}
+
+type Obstacle = read_only_parent | dangling_link | full_disk
+
+test "nothing is uploaded if it couldn't be recorded" {
+  with_two_entries(() => {
+    obstacle = each(Obstacle.all)
+    main_host().run_function(() => match obstacle {
+      :read_only_parent => file_details.chmod(".", 0b101_101_101)
+      :dangling_link => file_details.make_symlink("gone", "photos.manifest.json")
+      :full_disk => set_disk_fault(:full)
+    })
+
+    run = run_command("photos")
+    expect Peers.received.is_empty()
+    expect run.exit_code == 2 and run.stdout.is_empty()
   })
 }
 
