@@ -75,6 +75,9 @@ pub fn Manifest.open(folder: Setting, contest_id: Str) -> Manifest {
     }
   }
 
+  // It has been saved once, so no upload is made that there was no way to record.
+  claim if succeeds { any io.save(path, _, _) returned _ { path == result.path } }
+
   // The file is only read under the lock, or another run could add to it afterward.
   claim before io.read(_, _) { io.lock(shared: false) returned _ }
 
