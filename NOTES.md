@@ -29,8 +29,11 @@
 - If the server can't be reached, redirects, or ends with 401, 404, 405, 429 or 503, the remaining
   entries are checked but not tried. After any other failure, the run goes on to the next entry.
 - A 409 isn't a confirmation, and redirects aren't followed. A refused entry is tried by each run.
-- A run won't start if the manifest is damaged or is for another `CONTEST_URL`, or while another
-  run has the folder. It stops as soon as the manifest can't be saved.
+- A run won't start if the manifest is damaged or has records for another `CONTEST_URL`, or while
+  another run has the folder.
+- A run begins by saving the manifest, even if it's empty, and sends nothing if it can't. So the
+  folder's parent has to be writable, and the manifest can't be a link. If a later save fails, the
+  run stops.
 - A link that leads out of the folder is reported and not sent. The folder itself may be named by a
   link, unless that link is somewhere inside the folder's parent.
 - An entry is held in memory while it's sent, which takes about twice its size.

@@ -37,21 +37,26 @@ fn confirmations() -> Int {
   Http.send.calls.count(call => call.result is some(:ok(sent)) and sent.status() == 201)
 }
 
-// Disk.publish is the step of a save that puts the new manifest in place.
+// Disk.publish is the step of a save that puts the new manifest in place. The first save comes
+// before any upload, and has no records.
 test "the server's confirmation always comes before the manifest's record" (replies: List<Reply>) {
   Http.replies =
     replies.map(reply => if reply.status is some(status) { web.reply(status) } else { :timed_out })
   outcomes = submit_photos()
 
   expect before Disk.publish(_, _, _) {
-    last Http.send returned :ok(sent)
-      and sent.status() == 201
-      and confirmations() == Disk.publish.calls.size + 1
+    if Disk.publish called {
+      last Http.send returned :ok(sent)
+        and sent.status() == 201
+        and confirmations() == Disk.publish.calls.size
+    } else {
+      Http.send never called
+    }
   }
 
   // Each confirmation is saved before the next upload, so a crash can forget at most one.
-  expect before Http.send(_, _, _) { Disk.publish.calls.size == confirmations() }
-  expect Disk.publish.calls.size == confirmations()
+  expect before Http.send(_, _, _) { Disk.publish.calls.size == 1 + confirmations() }
+  expect Disk.publish.calls.size == 1 + confirmations()
   expect outcomes.count(outcome => outcome is :confirmed) == confirmations()
 }
 

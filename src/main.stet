@@ -28,7 +28,7 @@ claim before web.Client.send(api, _, _) {
 
 // Batch.submit's claims cover the whole program, since there's no other way to upload or to record.
 claim never uses network except [Contest.upload]
-claim never uses files except [files.read, io.lock, io.sync_parent, Manifest.add]
+claim never uses files except [files.read, Manifest.open, Manifest.add]
 claim never uses Contest.upload except [Batch.submit]
 claim never uses Manifest.add except [Batch.submit]
 

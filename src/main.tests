@@ -340,6 +340,16 @@ test "one contest's manifest doesn't pass for another's" {
   })
 }
 
+test "a mistyped address doesn't tie the folder to it" {
+  with_two_entries(() => {
+    Peers.mishaps = [FakeResponse { status: 404 }]
+    expect run_command("CONTEST_URL={peer_address("contest")}/entries?yaer=2027 photos").exit_code
+      == 3
+    expect read_file("photos.manifest.json") is not none and recorded_files().is_empty()
+    expect run_command("photos").exit_code == 0
+  })
+}
+
 // ## Pacing and retries
 
 const lost_reply = FakeResponse { status: 0 }
@@ -538,12 +548,14 @@ test "nothing is uploaded if it couldn't be recorded" {
   })
 }
 
-test "a manifest that can't be saved stops the run after one upload" {
+test "a disk that fills up during an upload stops the run after that upload" {
   with_two_entries(() => {
+    Peers.mishaps = [FakeResponse { delay_ms: 10_000 }]
+    run = start_command("photos")
+    wait(5s)
     set_disk_fault(:full)
-    run = run_command("photos")
-    expect run.exit_code == 3 and Peers.received.size == 1
-    expect run.stderr.contains(`"a.jpg" was confirmed, but the manifest can't be saved`)
+    expect run.wait_for_exit(1m) == 3 and Peers.received.size == 1
+    expect run.stderr().contains(`"a.jpg" was confirmed, but the manifest can't be saved`)
 
     set_disk_fault(:ok)
     expect run_command("photos").exit_code == 0 and entered_titles() == ["Dawn", "Dusk"]

@@ -15,6 +15,13 @@ spec fn lists(contents: [u8], contest_id: Str, records: List<Record>) -> Bool {
   is_utf8(text) and json.means_as_saved(text, ManifestFile { contest_id, confirmed: records })
 }
 
+// A file that has no records isn't tied to a contest yet, since its address may have been mistyped.
+spec fn gives(contents: [u8], contest_id: Str, records: List<Record>) -> Bool {
+  any id: Text {
+    lists(contents, id, records) and (id == contest_id or records.is_empty())
+  }
+}
+
 // While this exists, no other run can open the same folder's manifest.
 pub type Manifest {
   path: Path,
@@ -51,20 +58,20 @@ fn path_beside(folder: Setting) -> Path {
   "{parent}/{name}.manifest.json"
 }
 
+// Whether it has exactly the records that its file gave, or none if there was no file.
+spec fn Manifest.is_as_read(self) -> Bool {
+  (any io.read(path, _) returned contents {
+    path == @path and gives(contents, @contest_id, @records)
+  })
+    or any io.read(path, _) failed io.Error { reason: :missing, .. } {
+      path == @path and @records.is_empty()
+    }
+}
+
 // Only a missing manifest counts as empty. Starting afresh after any other failure would upload
 // confirmed entries again.
 pub fn Manifest.open(folder: Setting, contest_id: Str) -> Manifest {
-  claim if succeeds { result.contest_id == contest_id }
-
-  // It has exactly the records that its file lists, or none if there's no file.
-  claim if succeeds {
-    (any io.read(path, _) returned contents {
-      path == result.path and lists(contents, contest_id, result.records)
-    })
-      or any io.read(path, _) failed io.Error { reason: :missing, .. } {
-        path == result.path and result.records.is_empty()
-      }
-  }
+  claim if succeeds { result.contest_id == contest_id and result.is_as_read() }
 
   // Whatever was saved for this contest is read back as it was, unless the disk fails.
   claim every io.read(_, _) returned contents {
@@ -76,7 +83,12 @@ pub fn Manifest.open(folder: Setting, contest_id: Str) -> Manifest {
   }
 
   // It has been saved once, so no upload is made that there was no way to record.
-  claim if succeeds { any io.save(path, _, _) returned _ { path == result.path } }
+  claim if succeeds {
+    any io.save(path, _, _) returned _ { path == result.path }
+  }
+
+  claim before Manifest.save(saved) { saved.is_as_read() }
+  claim never uses files except [files.read, io.lock, Manifest.save]
 
   // The file is only read under the lock, or another run could add to it afterward.
   claim before io.read(_, _) { io.lock(shared: false) returned _ }
@@ -87,19 +99,18 @@ pub fn Manifest.open(folder: Setting, contest_id: Str) -> Manifest {
   }
 
   path = path_beside(folder)
-  source = io.read(path) catch io.Error { reason: :missing, .. } {
-    return Manifest { path, contest_id, records: [], lock }
+  records = parse_records(io.read(path), path, contest_id) catch io.Error { reason: :missing, .. } {
+    []
   }
 
-  records = parse_records(source, path, contest_id)
-
-  // The last run may have ended before its save was durable, and this one is about to rely on it.
-  io.sync_parent(path)
-  Manifest { path, contest_id, records, lock }
+  // This also makes the records durable, in case the last run ended before its own save was.
+  manifest = Manifest { path, contest_id, records, lock }
+  manifest.save()
+  manifest
 }
 
 fn parse_records(source: [u8], path: Path, contest_id: Str) -> List<Record> {
-  claim if succeeds { lists(source, contest_id, result) }
+  claim if succeeds { gives(source, contest_id, result) }
   claim every saved: List<Record> {
     if lists(source, contest_id, saved) { succeeds and result == saved }
   }
@@ -109,7 +120,9 @@ fn parse_records(source: [u8], path: Path, contest_id: Str) -> List<Record> {
   }
 
   // Otherwise one contest's confirmations would pass for another's, which would get no entries.
-  if file.contest_id != contest_id { fail OpenError.other_contest(path.display(), contest_id) }
+  if file.contest_id != contest_id and not file.confirmed.is_empty() {
+    fail OpenError.other_contest(path.display(), contest_id)
+  }
 
   file.confirmed
 }
@@ -150,7 +163,10 @@ fn Manifest.save(self) {
     path == @path and durable and lists(contents, @contest_id, @records)
   }
 
-  claim if succeeds { io.save returned _ }
+  claim if succeeds {
+    any io.save(path, _, _) returned _ { path == @path }
+  }
+
   claim never uses files except [io.save]
 
   encoded = json.encode(ManifestFile { contest_id: @contest_id, confirmed: @records })
