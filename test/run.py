@@ -8,6 +8,7 @@ import json
 import os
 import pathlib
 import queue
+import shutil
 import subprocess
 import threading
 
@@ -128,6 +129,44 @@ def a_killed_run_resumes_with_the_same_key():
     assert received == [a, b, b, c]
 
 
+def recorded_files(folder):
+    manifest = json.loads(pathlib.Path(f"{folder}.manifest.json").read_text())
+    return [record["file"] for record in manifest["confirmed"]]
+
+
+def a_run_keeps_its_manifest_when_the_folder_is_replaced():
+    expected = [write_entry("replaced/a", b"a", "a")]
+
+    def replace_and_run_again():
+        os.rename("replaced", "replaced.old")
+        shutil.copytree("replaced.old", "replaced")
+        write_entry("replaced/b", b"b", "b")
+        command = [os.environ["PROGRAM"], "replaced"]
+        second_runs.append(subprocess.run(command, env=environment, capture_output=True, timeout=50))
+
+    second_runs = []
+    on_upload.append(replace_and_run_again)
+    submit("replaced")
+    assert received == expected and recorded_files("replaced") == ["a"]
+    assert second_runs[0].returncode == 2
+
+
+def a_run_keeps_its_folder_when_the_link_to_it_is_repointed():
+    paths = ["2026/photos/b", "2027/photos/a", "2027/photos/b"]
+    expected = [write_entry(path, path.encode(), "Dawn") for path in paths]
+    submit("2026/photos")
+    os.symlink("2027/photos", "current")
+
+    def repoint():
+        os.remove("current")
+        os.symlink("2026/photos", "current")
+
+    on_upload.append(repoint)
+    submit("current")
+    assert recorded_files("2026/photos") == ["b"] and recorded_files("2027/photos") == ["a", "b"]
+    assert received == expected
+
+
 def a_large_folder_is_uploaded_once():
     expected = [write_entry(f"large/{number:04}.txt", b"%d" % number, "Haiku") for number in range(500)]
     submit("large", "--limit", "500")
@@ -140,6 +179,8 @@ for test in [
     every_way_to_name_the_folder_finds_its_manifest,
     a_link_out_of_the_folder_is_never_sent,
     a_killed_run_resumes_with_the_same_key,
+    a_run_keeps_its_manifest_when_the_folder_is_replaced,
+    a_run_keeps_its_folder_when_the_link_to_it_is_repointed,
     a_large_folder_is_uploaded_once,
 ]:
     received.clear()
