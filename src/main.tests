@@ -1,6 +1,7 @@
 // These tests run the real main against a fake contest, on a simulated disk, network and clock.
 import codec
 import file_details
+import io
 import json
 import multipart
 import sha256
@@ -90,8 +91,8 @@ fn write_entry(name: Str, title: Str) {
 }
 
 // The names of the files that the manifest has.
-fn recorded_files() -> List<Text> {
-  saved = json.parse(read_file("photos.manifest.json") else return [])
+fn recorded_files(folder: Str = "photos") -> List<Text> {
+  saved = json.parse(read_file("{folder}.manifest.json") else return [])
   saved.at("confirmed").items().map(record => record.at("file").text())
 }
 
@@ -569,6 +570,47 @@ test "a run keeps the folder to itself while it waits to upload" {
     expect recorded_files() == ["a.jpg"]
     expect run_command("photos").exit_code == 2
     expect first.wait_for_exit(1h) == 0 and Peers.received.size == 2
+  })
+}
+
+type Upheaval = folder_replaced | folder_moved_aside | link_repointed
+
+fn write_album(folder: Str, names: [Str]) {
+  for name in names {
+    write_file("{folder}/{name}", "pixels of {folder}/{name}")
+    write_file("{folder}/{name}.json", `{"title": "Dawn", "category": "nature"}`)
+  }
+}
+
+test "whatever becomes of the folder's name, each entry is uploaded once and stays recorded" {
+  with_two_entries(() => {
+    write_album("2026/album", ["b", "z"])
+    write_album("2027/album", ["a", "b"])
+    main_host().run_function(() => file_details.make_symlink("2027/album", "current"))
+    expect run_command("2026/album").exit_code == 0
+
+    // The change comes during the first upload, between the two, or during the second.
+    Peers.mishaps = List.filled(2, FakeResponse { delay_ms: 20_000 })
+    first = start_command("current --limit 1 --per 1m")
+    wait(each(10s, 40s, 70s))
+    upheaval = each(Upheaval.all)
+    main_host().run_function(() => match upheaval {
+      :folder_replaced | :folder_moved_aside => io.rename("2027/album", "2027/old")
+      :link_repointed => {
+        io.remove("current")
+        file_details.make_symlink("2026/album", "current")
+      }
+    })
+
+    if upheaval is :folder_replaced { write_album("2027/album", ["a", "b", "c"]) }
+    if each(false, true) { _ = run_command(each("current", "2027/album")) }
+    expect first.wait_for_exit(1h) is not none
+
+    write_album("2027/album", ["a", "b", "c"])
+    for folder in ["2026/album", "2027/album"] { expect run_command(folder).exit_code == 0 }
+    expect Peers.received.size == 5 and Peers.entered.size == 5
+    expect recorded_files("2026/album") == ["b", "z"]
+    expect recorded_files("2027/album") == ["a", "b", "c"]
   })
 }
 
