@@ -5,3 +5,4 @@ limits src/main.stet
   // The manifest is beside the folder. Check can't trace such a path, and warns of it.
   may edit $1, $1/..
   may connect to $CONTEST_URL with CONTEST_TOKEN
+  only src/folder may use system.any_path

@@ -21,7 +21,7 @@ with Fs, Disk, FileInfo, FileControl = disk_with_entries(),
 
 fn submit_photos() -> List<Outcome> {
   server = Contest.from_settings(WindowLimit { n: 10, per: 1m }, 1m)
-  manifest = Manifest.open("photos", server.id)
+  manifest = Manifest.open(folder.locate("photos"), server.id)
   var batch = Batch("photos", server, manifest)
   batch.submit_all(names)
 }

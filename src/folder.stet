@@ -1,8 +1,21 @@
 // The entrant's folder, in which the metadata of each file NAME is in NAME.json.
 import io
+import system
 import ./entries { Entry, Metadata, MetadataError }
 
 const metadata_suffix = ".json"
+
+// Where the folder really is. A run finds this once, so "photos", "photos/", "." and a link to the
+// folder are all the same place, and the run stays there even if that link is repointed.
+pub type Location { pub readonly path: Path, pub readonly parent: Path, pub readonly name: Text }
+
+pub fn locate(given: Path) -> Location {
+  real_path = io.real_path(given)
+  (above, some(name)) = real_path.cut_last('/') else panic("a real path is absolute")
+
+  // These only respell the path that the user gave, and the limits still apply to them.
+  Location { path: system.any_path(real_path), parent: system.any_path("{above}/"), name }
+}
 
 // Why a name in the folder isn't an entry that can be sent.
 pub type Problem =

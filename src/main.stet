@@ -90,13 +90,11 @@ fn main() -> u8 {
     return give_up(:cannot_start, "{e}")
   }
 
-  path = options.folder.path()
-  listing = io.list_names(path) catch e { return give_up(:cannot_start, "{e}") }
-  manifest = Manifest.open(options.folder.setting(), server.id) catch e {
-    return give_up(:cannot_start, "{e}")
-  }
+  location = folder.locate(options.folder.path()) catch e { return give_up(:cannot_start, "{e}") }
+  listing = io.list_names(location.path) catch e { return give_up(:cannot_start, "{e}") }
+  manifest = Manifest.open(location, server.id) catch e { return give_up(:cannot_start, "{e}") }
 
-  var submissions = Batch(path, server, manifest)
+  var submissions = Batch(location.path, server, manifest)
 
   // Each entry's line says what went wrong, so the client needn't log it too.
   with Http = client.new_pool(quiet: true) {

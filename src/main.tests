@@ -263,6 +263,13 @@ test "a second run sends only what's new, however the folder is spelled" {
   })
 }
 
+test "a folder at the top of the disk has a manifest too" {
+  with_two_entries(() => {
+    write_album("/album", ["a"])
+    expect run_command("/album").exit_code == 0 and recorded_files("/album") == ["a"]
+  })
+}
+
 test "a long manifest keeps every record, whichever run added it" {
   with_two_entries(() => {
     var names: List<Text> = ["a.jpg", "b.png"]
@@ -611,6 +618,20 @@ test "whatever becomes of the folder's name, each entry is uploaded once and sta
     expect Peers.received.size == 5 and Peers.entered.size == 5
     expect recorded_files("2026/album") == ["b", "z"]
     expect recorded_files("2027/album") == ["a", "b", "c"]
+  })
+}
+
+test "a run keeps the folder to itself even if it's renamed, along with its manifest" {
+  with_two_entries(() => {
+    first = start_command("photos --limit 1 --per 1h")
+    wait(30m)
+    main_host().run_function(() => {
+      io.rename("photos", "best")
+      io.rename("photos.manifest.json", "best.manifest.json")
+    })
+
+    expect run_command("best").exit_code == 2
+    expect first.wait_for_exit(1h) == 0 and Peers.received.size == 2
   })
 }
 

@@ -1,8 +1,8 @@
 // The record of the entries that the contest has confirmed, kept beside their folder.
 import io
 import json { Json }
-import system { Setting }
 import ./entries { Entry, Key }
+import ./folder { Location }
 
 pub data Record { file: Text, key: Key, confirmed_at: Moment }
 
@@ -27,7 +27,7 @@ pub type Manifest {
   path: Path,
   contest_id: Text,
   pub readonly records: List<Record>,
-  lock: io.Lock,
+  locks: (io.Lock, io.Lock),
 }
 
 pub type OpenError =
@@ -49,13 +49,14 @@ pub OpenError is Shown {
   }
 }
 
-// The name comes from the folder's real path, so "photos", "photos/", "." and a link to the folder
-// all find the same manifest.
-fn path_beside(folder: Setting) -> Path {
-  real_path = io.real_path("{folder}")
-  name = real_path.cut_last('/').1 else panic("a real path is absolute")
-  parent = folder.join_path("..")
-  "{parent}/{name}.manifest.json"
+// The manifest's lock needs a file of its own, since each save replaces the manifest's file, and
+// the user may replace the folder.
+fn lock_path(location: Location) -> Path { "{location.parent}/.{location.name}.submit.lock" }
+
+fn lock_now(path: Path) -> io.Lock {
+  claim if succeeds { io.lock(path, shared: false) returned _ }
+
+  io.lock(path, wait: 0s) catch io.Error { reason: :busy, .. } { fail OpenError.in_use }
 }
 
 // Whether it has exactly the records that its file gave, or none if there was no file.
@@ -70,7 +71,7 @@ spec fn Manifest.is_as_read(self) -> Bool {
 
 // Only a missing manifest counts as empty. Starting afresh after any other failure would upload
 // confirmed entries again.
-pub fn Manifest.open(folder: Setting, contest_id: Str) -> Manifest {
+pub fn Manifest.open(location: Location, contest_id: Str) -> Manifest {
   claim if succeeds { result.contest_id == contest_id and result.is_as_read() }
 
   // Whatever was saved for this contest is read back as it was, unless the disk fails.
@@ -90,21 +91,18 @@ pub fn Manifest.open(folder: Setting, contest_id: Str) -> Manifest {
   claim before Manifest.save(saved) { saved.is_as_read() }
   claim never uses files except [files.read, io.lock, Manifest.save]
 
-  // The file is only read under the lock, or another run could add to it afterward.
-  claim before io.read(_, _) { io.lock(shared: false) returned _ }
+  // The file is only read under its lock, or another run could add to it afterward.
+  claim before io.read(_, _) { io.lock(lock_path(location), shared: false) returned _ }
 
-  // The lock is on the folder, since each save replaces the manifest's file.
-  lock = io.lock("{folder}", wait: 0s) catch io.Error { reason: :busy, .. } {
-    fail OpenError.in_use
-  }
-
-  path = path_beside(folder)
+  // The folder is locked too, in case it's renamed and another run finds it by its new name.
+  locks = (lock_now(location.path), lock_now(lock_path(location)))
+  path: Path = "{location.parent}/{location.name}.manifest.json"
   records = parse_records(io.read(path), path, contest_id) catch io.Error { reason: :missing, .. } {
     []
   }
 
   // This also makes the records durable, in case the last run ended before its own save was.
-  manifest = Manifest { path, contest_id, records, lock }
+  manifest = Manifest { path, contest_id, records, locks }
   manifest.save()
   manifest
 }
