@@ -167,6 +167,22 @@ def a_run_keeps_its_folder_when_the_link_to_it_is_repointed():
     assert received == expected
 
 
+def a_huge_file_that_is_no_entry_holds_up_nothing():
+    expected = [write_entry("stray/dawn.jpg", b"pixels", "Dawn")]
+    write_entry("stray/clip.mov", b"", title="")
+    pathlib.Path("stray/backup.zip").touch()
+    for name in ["backup.zip", "clip.mov"]:
+        os.truncate(f"stray/{name}", 1 << 40)  # It's sparse, and so takes no room.
+
+    assert submit("stray", exit_code=1).splitlines() == [
+        "backup.zip: not sent: there's no metadata file backup.zip.json",
+        "clip.mov: not sent: its metadata has no title",
+        "dawn.jpg: confirmed",
+        "Confirmed: 1 of 3.",
+    ]
+    assert received == expected
+
+
 def a_large_folder_is_uploaded_once():
     expected = [write_entry(f"large/{number:04}.txt", b"%d" % number, "Haiku") for number in range(500)]
     submit("large", "--limit", "500")
@@ -181,6 +197,7 @@ for test in [
     a_killed_run_resumes_with_the_same_key,
     a_run_keeps_its_manifest_when_the_folder_is_replaced,
     a_run_keeps_its_folder_when_the_link_to_it_is_repointed,
+    a_huge_file_that_is_no_entry_holds_up_nothing,
     a_large_folder_is_uploaded_once,
 ]:
     received.clear()
