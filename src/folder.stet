@@ -63,6 +63,11 @@ pub fn read_entry(folder: Path, name: Str) -> Entry {
       }
   }
 
+  // A file that can't be sent may be of any size, so none is read until its metadata is accepted.
+  claim before io.read(path, _) {
+    path == path_in(folder, name + ".json") or Metadata.parse returned _
+  }
+
   if name.ends_with(metadata_suffix) { fail Problem.no_entry }
 
   content = read_regular_file(folder, name)
