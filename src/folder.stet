@@ -70,7 +70,7 @@ pub fn read_entry(folder: Path, name: Str) -> Entry {
 
   if name.ends_with(metadata_suffix) { fail Problem.no_entry }
 
-  content = read_regular_file(folder, name)
+  refuse_non_file(folder, name)  // So that a subfolder isn't reported as lacking metadata.
   metadata_name = "{name}{metadata_suffix}"
   source = read_regular_file(folder, metadata_name) catch Problem.unreadable(io.Error {
     reason: :missing,
@@ -80,7 +80,7 @@ pub fn read_entry(folder: Path, name: Str) -> Entry {
   }
 
   metadata = Metadata.parse(source) catch e { fail Problem.bad_metadata(e) }
-  Entry(name, content, metadata)
+  Entry(name, read_regular_file(folder, name), metadata)
 }
 
 // Since the name is data, the path can't be used if it's a link that leads out of the folder.
@@ -92,9 +92,13 @@ fn read_regular_file(folder: Path, name: Str) -> List<u8> {
     any io.read(from, _) returned content { from == path_in(folder, name) and content == result }
   }
 
-  path = path_in(folder, name)
-  stat = io.stat(path) catch e { fail Problem.unreadable(e) }
-  if stat is some(found) and found.kind is not :file { fail Problem.not_a_file(name) }
+  claim before io.read(from, _) { from == path_in(folder, name) }
 
-  io.read(path) catch e { fail Problem.unreadable(e) }
+  refuse_non_file(folder, name)
+  io.read(path_in(folder, name)) catch e { fail Problem.unreadable(e) }
+}
+
+fn refuse_non_file(folder: Path, name: Str) {
+  stat = io.stat(path_in(folder, name)) catch e { fail Problem.unreadable(e) }
+  if stat is some(found) and found.kind is not :file { fail Problem.not_a_file(name) }
 }
