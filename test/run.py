@@ -13,6 +13,7 @@ import subprocess
 import threading
 
 received = []  # Each upload's key and its fields, including repeats.
+bodies = {}  # The first body that came with each key.
 on_upload = []  # Each of these is called before one upload is answered.
 
 
@@ -26,9 +27,12 @@ class Contest(http.server.BaseHTTPRequestHandler):
             for part in form.iter_parts()
         }
         received.append((self.headers["Idempotency-Key"], fields))
+        bodies.setdefault(self.headers["Idempotency-Key"], body)
         if on_upload and on_upload.pop(0)() == "no answer":
             return
-        self.send_response(201)
+        # Many servers only take a key for a repeat if the request is the same, byte for byte.
+        is_conflict = bodies[self.headers["Idempotency-Key"]] != body
+        self.send_response(422 if is_conflict else 201)
         self.send_header("Content-Length", "0")
         self.end_headers()
 
@@ -201,4 +205,5 @@ for test in [
     a_large_folder_is_uploaded_once,
 ]:
     received.clear()
+    bodies.clear()
     test()
