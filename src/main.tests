@@ -24,9 +24,15 @@ data Upload {
   content: List<u8>,
 }
 
-fn read_upload(request: PeerRequest) -> Upload {
+data Form { content_type: Text?, body: List<u8> }
+
+fn form_in(request: PeerRequest) -> Form {
   body = request.binary_body else copy request.body.bytes
-  form = multipart.read_with_files(request.header("content-type"), body)
+  Form { content_type: request.header("content-type"), body }
+}
+
+fn read_upload(sent: Form) -> Upload {
+  form = multipart.read_with_files(sent.content_type, sent.body)
   file = form.file("file") else panic("an upload has no file")
   Upload {
     title: form.fields.get("title") else "",
@@ -48,6 +54,7 @@ shared type FakeContest {
   entered: Map<Text, Upload> = Map(),  // One for each key.
   received: List<Upload> = [],         // Including repeats.
   arrivals: List<Moment> = [],
+  forms: Map<(Text, Text), Form> = Map(),  // The first that came with each key and file name.
   // These replace the next replies, though the entries are entered.
   mishaps: List<FakeResponse> = [],
 }
@@ -60,9 +67,13 @@ FakeContest is Peers {
     }
 
     key = request.header("idempotency-key") else panic("an upload has no key")
-    upload = read_upload(request) catch e { panic("an upload can't be read: {e}") }
+    form = form_in(request)
+    upload = read_upload(form) catch e { panic("an upload can't be read: {e}") }
     expect not upload.title.is_blank() and not upload.category.is_blank()
     expect key == upload.key()
+
+    // A server may compare a repeat with the first request, whichever run it comes from.
+    expect @forms.get_or_insert((key, upload.file_name), form) == form
 
     @received.push(upload)
     @arrivals.push(request.at)
