@@ -1,11 +1,12 @@
 // The contest's server, which takes one entry in each upload.
 import codec
 import multipart
+import random
 import rate_limit { WindowLimit }
 import settings
 import sha256
 import web
-import ./entries { Entry }
+import ./entries { Entry, Key }
 
 // `id` is a hash of the address, which can be saved even if the address has a token in it.
 pub type Contest { pub readonly id: Text, api: web.Client }
@@ -44,6 +45,21 @@ pub type Setback =
 
 // The file's name has characters that a form can't carry.
 pub data UnsendableName {}
+
+// A server may only take a key for a repeat if the body is the same too, so a form's boundary comes
+// from the key and not from chance. The key is a hash of the entry, which therefore won't contain
+// it.
+type BoundarySource { rng: random.Rng }
+
+fn BoundarySource.new(key: Key) -> BoundarySource {
+  seed = key.first_bytes(15).parse_digits(16) else panic("a key is in hex")
+  BoundarySource { rng: random.new(seed) }
+}
+
+BoundarySource is Random {
+  fn below(edit self, n: Int) -> Int { @rng.below(max(n, 1)) }
+  fn bytes(edit self, n: Int) -> List<u8> { @rng.bytes(n) }
+}
 
 spec fn are_parts_of(parts: [multipart.Part], entry: Entry) -> Bool {
   parts is [
@@ -84,13 +100,15 @@ pub fn Contest.upload(self, entry: Entry) -> Answer fails UnsendableName {
     }
   }
 
-  form = multipart.encode([
-    :field("title", entry.metadata.title),
-    :field("category", entry.metadata.category),
-    :field("statement", entry.metadata.statement),
-    :file("file", entry.name, media_type(extension(entry.name)), entry.content),
-  ]) catch _ {
-    fail UnsendableName {}
+  form = with Random = BoundarySource(entry.key) {
+    multipart.encode([
+      :field("title", entry.metadata.title),
+      :field("category", entry.metadata.category),
+      :field("statement", entry.metadata.statement),
+      :file("file", entry.name, media_type(extension(entry.name)), entry.content),
+    ]) catch _ {
+      fail UnsendableName {}
+    }
   }
 
   call = web.Request {
