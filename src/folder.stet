@@ -14,7 +14,8 @@ pub fn locate(given: Path) -> Location {
   (above, some(name)) = real_path.cut_last('/') else panic("a real path is absolute")
 
   // These only respell the path that the user gave, and the limits still apply to them.
-  Location { path: system.any_path(real_path), parent: system.any_path("{above}/"), name }
+  parent = system.any_path(if above.is_empty() { "/" } else { above })
+  Location { path: system.any_path(real_path), parent, name }
 }
 
 // Why a name in the folder isn't an entry that can be sent.
@@ -99,6 +100,8 @@ fn read_regular_file(folder: Path, name: Str) -> List<u8> {
 }
 
 fn refuse_non_file(folder: Path, name: Str) {
-  stat = io.stat(path_in(folder, name)) catch e { fail Problem.unreadable(e) }
-  if stat is some(found) and found.kind is not :file { fail Problem.not_a_file(name) }
+  path = path_in(folder, name)
+  stat = io.stat(path) catch e { fail Problem.unreadable(e) }
+  found = stat else fail Problem.unreadable(io.error(path, :missing))
+  if found.kind is not :file { fail Problem.not_a_file(name) }
 }

@@ -172,6 +172,7 @@ test "whatever isn't a whole entry is reported, and never sent" {
     write_file("photos/f.jpg.json", `{"title": "Night", "category": "city"}`)
     write_entry("g%22.jpg", "Fog")
     write_file("photos/.DS_Store", "")
+    main_host().run_function(() => file_details.make_symlink("gone", "photos/h.jpg"))
     run = run_command("photos")
     expect run.exit_code == 1 and Peers.received.size == 2
     expect run.stdout.lines() == [
@@ -183,7 +184,8 @@ test "whatever isn't a whole entry is reported, and never sent" {
       "e\u{fffd}.jpg: not sent: there's no metadata file e\u{fffd}.jpg.json",
       "f.jpg.json: not sent: it's metadata that belongs to no entry",
       "g%22.jpg: not sent: its name can't be put in an upload, so rename it",
-      "Confirmed: 2 of 8.",
+      "h.jpg: not sent: can't read /here/photos/h.jpg: no such file or folder",
+      "Confirmed: 2 of 9.",
     ]
   })
 }
@@ -337,7 +339,7 @@ test "a damaged manifest stops the run, and is left as it is" {
     damaged = each("", `{}`, `{"confirmed": [{"file": "a.jpg", "ke`)
     write_file("photos.manifest.json", damaged)
     run = run_command("photos")
-    expect run.exit_code == 2 and run.stderr.contains("photos.manifest.json is damaged")
+    expect run.exit_code == 2 and run.stderr.contains(" /here/photos.manifest.json is damaged")
     expect Peers.received.is_empty() and read_file("photos.manifest.json") == damaged
   })
 }
