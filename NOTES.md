@@ -12,7 +12,8 @@
   recorded.
 - **Is a confirmed entry that's edited afterward a new entry?** Its key changes, so the server would
   take it as a second one. It's reported and held back, since an upload can't be undone. Under
-  another file name, it's sent as a new entry, even if a run has called that name "already confirmed".
+  another file name, it's sent as a new entry, even if a run has called that name "already
+  confirmed".
 - **Does a manifest belong to one entrant?** It's tied to `CONTEST_URL` alone, since a token may be
   renewed. With another person's token, the entries still count as confirmed.
 - **Should an empty file, or a hidden one that has metadata, be reported?** An empty file is sent. A
